@@ -1,0 +1,23 @@
+# Notes
+
+## Open questions about the spec
+- **Does salt melt snow?** The spec gives salt a lifetime and no melting rate. So salt takes nothing
+  off the snow estimate, and never makes a lane clear or stops its wait. Only a blade does.
+- **When does a lane start waiting?** We take it to be when the snow on some stretch of it reaches
+  its class's plowing depth, or when a drift is reported there, and not when it was last plowed.
+- **When is a storm over?** Nobody reports that, so it's worked out for each route from the snowfall
+  in its zones. Snow that resumes within the plan's storm gap is the same storm, and the route's
+  after-storm target then starts again. Time with no snowfall report counts as dry, so a late
+  report can change an earlier answer.
+- **What is an after-storm target?** We take it to be that all of a route's roads are clear at once,
+  within a time that the route sets.
+
+## Rules that must always hold
+1. A pass counts only for the lanes and stretches that it covered with the blade down.
+2. Salt isn't counted once it has been plowed off or has worn away.
+3. A road is clear only when every stretch of all its lanes is. A drift reopens it until it's plowed.
+4. Handing a route to another truck never resets its waiting time.
+5. Every lane that has waited longer than its class allows is listed, and no other lane is.
+6. A route first met its target at the first moment after the storm when all its roads were clear.
+   A later drift or a later storm doesn't take that away.
+7. Reports that arrive late, out of order or twice give the same standing.
