@@ -1,0 +1,104 @@
+// Adds up the snow that falls in one zone.
+import ./units { Millimeters }
+
+// A depth in trillionths of a millimeter. It's this fine so that rounding part of a snowfall
+// doesn't move the moment at which a lane starts waiting.
+pub type Depth = i128
+
+const depth_per_hundredth_mm: Depth = 10_000_000_000
+
+pub fn depth_of(amount: Millimeters) -> Depth { amount.units * depth_per_hundredth_mm }
+
+// Snow that falls at an even rate over a period.
+pub data Fall { from: Moment, to: Moment, amount: Millimeters } where from < to
+
+fn Fall.fallen_by(self, at: Moment) -> Depth {
+  claim 0 <= result <= depth_of(@amount)
+
+  if at <= @from { return 0 }
+  if at >= @to { return depth_of(@amount) }
+  depth_of(@amount) * (at - @from).micros() / (@to - @from).micros()
+}
+
+// Returns the first moment at which this much has fallen.
+fn Fall.reaches(self, depth: Depth) -> Moment {
+  require 0 < depth <= depth_of(@amount)
+  claim @from < result <= @to
+  claim every at: Moment { (result <= at) == (@fallen_by(at) >= depth) }
+
+  whole = depth_of(@amount)
+  @from + Int((depth * (@to - @from).micros() + whole - 1) / whole) * 1us
+}
+
+data Step { fall: Fall, total_before: Depth, total_after: Depth }
+  where total_before >= 0 and total_after == total_before + depth_of(fall.amount)
+
+// A zone's snowfalls in time order, with running totals so that a lookup is a binary search.
+pub type Accumulation { steps: List<Step> = [] }
+  claim every i, step in @steps {
+    step.total_before == if i == 0 { 0 } else { @steps[i - 1].total_after }
+  }
+  claim every i in 0..@steps.size {
+    every j in i + 1..@steps.size {
+      @steps[i].fall.to <= @steps[j].fall.from and @steps[i].total_after <= @steps[j].total_before
+    }
+  }
+
+pub fn Accumulation.new() -> Accumulation { Accumulation {} }
+
+pub fn Accumulation.add(edit self, fall: Fall) {
+  require @steps.is_empty() or @steps[@steps.size - 1].fall.to <= fall.from
+
+  total_before = @total()
+  @steps.push(Step { fall, total_before, total_after: total_before + depth_of(fall.amount) })
+}
+
+fn Accumulation.total(self) -> Depth { @steps.last()?.total_after else 0 }
+
+fn Accumulation.total_by(self, at: Moment) -> Depth {
+  claim result == fallen_in(@steps, at)
+
+  finished = @steps.partition_point(each => each.fall.to <= at)
+  proof totals_add_up(self, at, finished, @steps.size)
+  step = @steps.get(finished) else return @total()
+  step.total_before + step.fall.fallen_by(at)
+}
+
+// Returns the snow at `now` on a surface that was last plowed at `plowed_at`, if ever.
+pub fn Accumulation.depth_since(self, plowed_at: Moment?, now: Moment) -> Depth {
+  @total_by(now) - @removed_by(plowed_at)
+}
+
+// Returns the first moment at which such a surface has this depth on it.
+pub fn Accumulation.reaches(self, plowed_at: Moment?, depth: Depth) -> Moment? {
+  require depth > 0
+  claim every now: Moment {
+    (result is some(at) and at <= now) == (@depth_since(plowed_at, now) >= depth)
+  }
+
+  total = @removed_by(plowed_at) + depth
+  step = try @steps.get(@steps.partition_point(each => each.total_after < total))
+  step.fall.reaches(total - step.total_before)
+}
+
+fn Accumulation.removed_by(self, plowed_at: Moment?) -> Depth {
+  if plowed_at is some(at) { @total_by(at) } else { 0 }
+}
+
+spec fn fallen_in(steps: [Step], at: Moment) -> Int { steps.sum(step => step.fall.fallen_by(at)) }
+
+// The first `count` falls add up to the finished ones and a part of the next.
+proof fn totals_add_up(snow: Accumulation, at: Moment, finished: Int, count: Int) {
+  require 0 <= count <= snow.steps.size and 0 <= finished <= snow.steps.size
+  require every i, step in snow.steps { (i < finished) == (step.fall.to <= at) }
+  claim fallen_in(snow.steps[..count], at)
+    == if count > finished {
+      snow.steps[finished].total_before + snow.steps[finished].fall.fallen_by(at)
+    } else if count > 0 {
+      snow.steps[count - 1].total_after
+    } else {
+      0
+    }
+
+  if count > 0 { totals_add_up(snow, at, finished, count - 1) }
+}
