@@ -2,3 +2,11 @@
 
 // A depth of snow. The bound is far above any real snowfall, and keeps the sums from overflowing.
 pub type Millimeters = Decimal(2) where 0 <= it <= 100_000
+
+// A distance along a road, from its start.
+pub type Meters = Int where it >= 0
+
+// The part of a road from one distance up to, but not including, another.
+pub data Span { from_m: Meters, to_m: Meters } where from_m < to_m
+
+pub fn Span.has(self, meter: Int) -> Bool { @from_m <= meter < @to_m }

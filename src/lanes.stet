@@ -1,0 +1,115 @@
+// Keeps what was last done to each stretch of one lane.
+import ./units { Meters, Span }
+
+// When a stretch was last plowed, and the salt and the drift that have been on it since.
+pub data Surface {
+  plowed_at: Moment? = none,
+  salted_at: Moment? = none,
+  drifted_at: Moment? = none,
+}
+
+// Events at the same moment are applied in this order, so that a plow only removes the salt and the
+// drifts that came earlier.
+pub type Action = plow | salt | drift
+
+pub data Event { at: Moment, action: Action, span: Span }
+
+pub fn Surface.after(self, event: Event) -> Surface {
+  // Only a plow removes snow, and it takes the salt and the drift with it.
+  claim result.plowed_at == if event.action is :plow { some(event.at) } else { @plowed_at }
+  claim if event.action is :plow { result.salted_at is none and result.drifted_at is none }
+
+  // Nothing else clears a drift, or changes when it was first reported.
+  claim if event.action is not :plow and @drifted_at is not none {
+    result.drifted_at == @drifted_at
+  }
+
+  match event.action {
+    :plow => Surface { plowed_at: event.at }
+    :salt => Surface { ..self, salted_at: event.at }
+    :drift => Surface { ..self, drifted_at: @drifted_at else event.at }
+  }
+}
+
+pub data Stretch { span: Span, surface: Surface }
+
+// The stretches are in order, and cover the whole lane with no gaps or overlaps.
+pub type Lane { pub readonly length: Meters, pub readonly stretches: List<Stretch> }
+  claim tiles(@stretches, @length)
+
+spec fn tiles(stretches: [Stretch], length: Int) -> Bool {
+  stretches.size > 0
+    and stretches[0].span.from_m == 0
+    and stretches[stretches.size - 1].span.to_m == length
+    and (every i in 1..stretches.size { stretches[i - 1].span.to_m == stretches[i].span.from_m })
+    and every i in 0..stretches.size {
+      every j in i + 1..stretches.size { stretches[i].span.to_m <= stretches[j].span.from_m }
+    }
+}
+
+pub fn Lane.new(length: Meters) -> Lane {
+  require length > 0
+
+  Lane {
+    length,
+    stretches: [Stretch { span: Span { from_m: 0, to_m: length }, surface: Surface {} }],
+  }
+}
+
+pub fn Lane.surface_at(self, meter: Meters) -> Surface {
+  require meter < @length
+  claim every stretch in @stretches {
+    if stretch.span.has(meter) { result == stretch.surface }
+  }
+
+  @stretches[@index_at(meter)].surface
+}
+
+// Returns the index of the stretch that has this meter, or one past the last at the lane's end.
+fn Lane.index_at(self, meter: Meters) -> Int {
+  claim 0 <= result <= @stretches.size
+  claim (result < @stretches.size) == (meter < @length)
+  claim every i, stretch in @stretches { stretch.span.has(meter) == (i == result) }
+
+  @stretches.partition_point(stretch => stretch.span.to_m <= meter)
+}
+
+// Events have to be applied in time order.
+pub fn Lane.apply(edit self, event: Event) {
+  require event.span.to_m <= @length
+  claim @length == old @length
+
+  // An event changes every meter that it covers, and no other.
+  claim every meter in 0..@length {
+    was = (old self).surface_at(meter)
+    @surface_at(meter) == if event.span.has(meter) { was.after(event) } else { was }
+  }
+
+  first = @cut_at(event.span.from_m)
+  end = @cut_at(event.span.to_m)
+  if event.action is :plow {
+    // A plow leaves the same surface everywhere, so joining its stretches keeps the list short.
+    @stretches[first] = Stretch {
+      span: event.span,
+      surface: @stretches[first].surface.after(event),
+    }
+
+    @stretches.remove_range(first + 1, end)
+  } else {
+    for i in first..end { @stretches[i].surface = @stretches[i].surface.after(event) }
+  }
+}
+
+// Makes a stretch start at this meter, unless it's the lane's end, and returns its index.
+fn Lane.cut_at(edit self, cut: Meters) -> Int {
+  require cut <= @length
+  claim @length == old @length
+  claim every meter in 0..@length { @surface_at(meter) == (old self).surface_at(meter) }
+
+  index = @index_at(cut)
+  if cut == @length or @stretches[index].span.from_m == cut { return index }
+  Stretch { span, surface } = @stretches[index]
+  @stretches[index].span = Span { ..span, to_m: cut }
+  @stretches.insert(index + 1, Stretch { span: Span { ..span, from_m: cut }, surface })
+  index + 1
+}
