@@ -1,5 +1,9 @@
 // The quantities that plans and reports are written in.
 
+pub type Name = Text where not it.is_blank(), "can't be blank"
+pub type Minutes = Int where it >= 0
+pub type Celsius = Decimal(2) where it >= -273.15
+
 // A depth of snow. The bound is far above any real snowfall, and keeps the sums from overflowing.
 pub type Millimeters = Decimal(2) where 0 <= it <= 100_000
 

@@ -1,0 +1,110 @@
+// What dispatchers set up before a storm: the roads, and the service that each should get.
+import json { Json }
+import ./units { Celsius, Meters, Millimeters, Minutes, Name }
+
+pub data Plan {
+  classes: List<Class>,
+  salt_lifetimes: List<SaltLifetime>,
+  zones: List<Name>,
+  routes: List<Route>,
+  roads: List<Road>,
+  storm_gap_minutes: Minutes = 360,  // Snow that resumes within this time is the same storm.
+}
+
+pub Plan is Json
+
+pub type PlowingDepth = Millimeters where it > 0
+pub type Length = Meters where it > 0
+pub type LaneNames = List<Name> where it.size > 0, "needs at least one lane"
+
+// Both times are counted from when a lane starts to need a pass.
+pub data Class {
+  name: Name,
+  plow_at_mm: PlowingDepth,
+  max_wait_minutes: Minutes,
+  supervisor_minutes: Minutes,
+} where max_wait_minutes <= supervisor_minutes, "supervisor_minutes is below max_wait_minutes"
+
+// How long salt lasts from this temperature up to that of the next warmer row.
+pub data SaltLifetime { at_least_c: Celsius, minutes: Minutes }
+
+pub data Route { name: Name, after_storm_minutes: Minutes }
+
+pub data Road {
+  name: Name,
+  class: Name,
+  zone: Name,
+  route: Name,
+  length_m: Length,
+  lanes: LaneNames,
+}
+
+pub type PlanError =
+  | repeated(kind: Text, name: Text)
+  | repeated_lane(road: Text, lane: Text)
+  | unknown(road: Text, kind: Text, name: Text)
+
+PlanError is Shown {
+  fn text(self) -> Text {
+    match self {
+      :repeated(kind, name) => "the {kind} \"{name}\" is listed twice"
+      :repeated_lane(road, lane) => "the road \"{road}\" lists the lane \"{lane}\" twice"
+      :unknown(road, kind, name) => "the road \"{road}\" has the unknown {kind} \"{name}\""
+    }
+  }
+}
+
+// A plan whose names are unique, and whose roads only name classes, zones and routes that it has.
+pub type Network {
+  pub readonly classes: Map<Text, Class>,
+  pub readonly salt_lifetimes: List<SaltLifetime>,
+  pub readonly zones: List<Name>,
+  pub readonly routes: Map<Text, Route>,
+  pub readonly roads: Map<Text, Road>,
+  pub readonly storm_gap: Duration,
+}
+
+pub fn Network.new(plan: Plan) -> Network {
+  check_unique("class", plan.classes.map(class => class.name))
+  check_unique("salt temperature", plan.salt_lifetimes.map(row => row.at_least_c.text()))
+  check_unique("zone", plan.zones)
+  check_unique("route", plan.routes.map(route => route.name))
+  check_unique("road", plan.roads.map(road => road.name))
+
+  classes = Map<Text, Class>.of(plan.classes, class => (class.name, class))
+  routes = Map<Text, Route>.of(plan.routes, route => (route.name, route))
+  zones = Set<Text>.of(plan.zones)
+  for road in plan.roads {
+    if not classes.has(road.class) { fail PlanError.unknown(road.name, "class", road.class) }
+    if not zones.has(road.zone) { fail PlanError.unknown(road.name, "zone", road.zone) }
+    if not routes.has(road.route) { fail PlanError.unknown(road.name, "route", road.route) }
+    if first_repeat(road.lanes) is some(lane) { fail PlanError.repeated_lane(road.name, lane) }
+  }
+
+  Network {
+    classes,
+    salt_lifetimes: plan.salt_lifetimes,
+    zones: plan.zones,
+    routes,
+    roads: Map<Text, Road>.of(plan.roads, road => (road.name, road)),
+    storm_gap: plan.storm_gap_minutes * 1m,
+  }
+}
+
+pub fn Network.class_of(self, road: Road) -> read Class {
+  @classes.get(road.class) else panic("Network.new checked each road's class")
+}
+
+fn check_unique(kind: Str, names: [Text]) {
+  if first_repeat(names) is some(name) { fail PlanError.repeated(kind, name) }
+}
+
+fn first_repeat(names: [Text]) -> Text? {
+  var seen = Set<Text>()
+  for name in names {
+    if seen.has(name) { return name }
+    seen.add(name)
+  }
+
+  none
+}
