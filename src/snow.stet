@@ -9,6 +9,14 @@ const depth_per_hundredth_mm: Depth = 10_000_000_000
 
 pub fn depth_of(amount: Millimeters) -> Depth { amount.units * depth_per_hundredth_mm }
 
+// A sum of snowfalls, which may be more than any one of them can be.
+pub type TotalMillimeters = Decimal(2)
+
+// Rounds down, so that a lane which is still clear never shows its plowing depth.
+pub fn millimeters_of(depth: Depth) -> TotalMillimeters {
+  TotalMillimeters.units(Int(depth / depth_per_hundredth_mm))
+}
+
 // Snow that falls at an even rate over a period.
 pub data Fall { from: Moment, to: Moment, amount: Millimeters } where from < to
 

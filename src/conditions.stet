@@ -1,0 +1,98 @@
+// Works out the condition of a stretch, a lane and a road at one moment.
+import ./lanes { Lane, Stretch, Surface }
+import ./plan { Class }
+import ./snow { Accumulation, TotalMillimeters, depth_of, millimeters_of }
+import ./units { Meters }
+
+// All that a road's condition depends on, apart from what was done to its lanes.
+pub data Setting { class: read Class, snow: read Accumulation, now: Moment }
+
+// Whether a surface that has been left alone needs a pass at this moment.
+pub spec fn needs_pass(setting: Setting, surface: Surface, at: Moment) -> Bool {
+  setting.snow.depth_since(surface.plowed_at, at) >= depth_of(setting.class.plow_at_mm)
+    or (surface.drifted_at is some(drifted_at) and drifted_at <= at)
+}
+
+// Returns when a surface started to need a pass, or none if it doesn't need one yet.
+pub fn Setting.waiting_since(self, surface: Surface) -> Moment? {
+  claim if result is some(since) { since <= @now }
+  claim every at: Moment {
+    if at <= @now {
+      (result is some(since) and since <= at) == needs_pass(self, surface, at)
+    }
+  }
+
+  buried_at = @snow.reaches(surface.plowed_at, depth_of(@class.plow_at_mm))
+  since = try earlier(buried_at, surface.drifted_at)
+  if since <= @now { since } else { none }
+}
+
+fn earlier(a: Moment?, b: Moment?) -> Moment? {
+  if a is some(first) and b is some(second) { min(first, second) } else { a else b }
+}
+
+pub data StretchStanding {
+  from_m: Meters,
+  to_m: Meters,
+  snow_mm: TotalMillimeters,
+  plowed_at: Moment?,
+  drifted_at: Moment?,
+  waiting_since: Moment?,
+}
+
+fn Setting.assess_stretch(self, stretch: Stretch) -> StretchStanding {
+  Stretch { span, surface } = stretch
+  StretchStanding {
+    from_m: span.from_m,
+    to_m: span.to_m,
+    snow_mm: millimeters_of(@snow.depth_since(surface.plowed_at, @now)),
+    plowed_at: surface.plowed_at,
+    drifted_at: surface.drifted_at,
+    waiting_since: @waiting_since(surface),
+  }
+}
+
+pub type Condition = clear | snowy | drifted
+
+// A lane stands as its worst stretch does.
+pub data LaneStanding {
+  name: Text,
+  condition: Condition,
+  snow_mm: TotalMillimeters,
+  waiting_since: Moment?,
+  stretches: List<StretchStanding>,
+}
+
+pub spec fn lane_needs_pass(setting: Setting, lane: Lane, at: Moment) -> Bool {
+  any stretch in lane.stretches { needs_pass(setting, stretch.surface, at) }
+}
+
+pub fn Setting.assess_lane(self, name: Str, lane: Lane) -> LaneStanding {
+  // A lane is clear just when none of it needs a pass.
+  claim (result.condition is :clear) == not lane_needs_pass(self, lane, @now)
+
+  stretches = lane.stretches.map(stretch => @assess_stretch(stretch))
+  waiting_since = stretches.filter_map(stretch => stretch.waiting_since).min()
+  condition: Condition = if waiting_since is none {
+    :clear
+  } else if stretches.any(stretch => stretch.drifted_at is not none) {
+    :drifted
+  } else {
+    :snowy
+  }
+
+  snow_mm = stretches.map(stretch => stretch.snow_mm).max() else panic("a lane has a stretch")
+  LaneStanding { name, condition, snow_mm, waiting_since, stretches }
+}
+
+pub data RoadStanding { name: Text, is_clear: Bool, lanes: List<LaneStanding> }
+
+pub data NamedLane { name: Text, lane: Lane }
+
+pub fn Setting.assess_road(self, name: Str, road_lanes: [NamedLane]) -> RoadStanding {
+  // A road is clear just when no part of any lane needs a pass.
+  claim result.is_clear == every each in road_lanes { not lane_needs_pass(self, each.lane, @now) }
+
+  standings = road_lanes.map(each => @assess_lane(each.name, each.lane))
+  RoadStanding { name, is_clear: standings.all(lane => lane.condition is :clear), lanes: standings }
+}

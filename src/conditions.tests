@@ -1,0 +1,53 @@
+import ./helpers { demo_plan, minute }
+import ./lanes { Action, Event }
+import ./snow { Fall }
+import ./units { Span }
+
+fn event(minutes: Int, action: Action, from_m: Meters, to_m: Meters) -> Event {
+  Event { at: minute(minutes), action, span: Span { from_m, to_m } }
+}
+
+// Assesses an arterial of 1,000 m, which needs a pass at 20 mm, under 10 mm an hour from minute 0.
+fn road_at(now: Moment, events_by_lane: [List<Event>]) -> RoadStanding {
+  var snow = Accumulation.new()
+  snow.add(Fall { from: minute(0), to: minute(600), amount: 100 })
+  road_lanes = events_by_lane.map(events => {
+    var lane = Lane.new(1000)
+    for each_event in events { lane.apply(each_event) }
+    NamedLane { name: "lane", lane }
+  })
+
+  class = demo_plan().classes[0]
+  Setting { class, snow, now }.assess_road("road", road_lanes)
+}
+
+fn lane_at(now: Moment, events: List<Event>) -> LaneStanding { road_at(now, [events]).lanes[0] }
+
+test "a lane plowed two hours ago needs another pass" {
+  events: List<Event> = [event(130, :plow, 0, 1000)]
+  expect lane_at(minute(250) - 1us, events)
+    is LaneStanding { condition: :clear, waiting_since: none, .. }
+  expect lane_at(minute(250) - 1us, events).snow_mm == 19.99
+  expect lane_at(minute(250), events).condition == :snowy
+  expect lane_at(minute(280), events).waiting_since == minute(250)
+}
+
+test "a meter that the plow missed keeps the lane waiting" {
+  lane = lane_at(minute(180), [event(170, :plow, 0, 500), event(175, :plow, 501, 1000)])
+  expect lane.waiting_since == minute(120) and lane.snow_mm == 30
+  expect lane_at(minute(180), [event(170, :plow, 0, 500), event(175, :plow, 500, 1000)]).condition
+    == :clear
+}
+
+test "a drift starts a wait, but doesn't restart one" {
+  early = lane_at(minute(60), [event(30, :drift, 10, 20)])
+  expect early.condition == :drifted and early.waiting_since == minute(30)
+  expect lane_at(minute(180), [event(150, :drift, 0, 1000)]).waiting_since == minute(120)
+}
+
+test "a road is clear only when all its lanes are" {
+  plowed: List<Event> = [event(170, :plow, 0, 1000)]
+  expect road_at(minute(180), [plowed, plowed]).is_clear
+  expect not road_at(minute(180), [plowed, []]).is_clear
+  expect not road_at(minute(180), [[], plowed]).is_clear
+}
