@@ -1,0 +1,57 @@
+// What comes in during a storm, and the reasons why it may be refused.
+import json { Json }
+import ./plan { LaneNames }
+import ./units { Meters, Millimeters, Name }
+
+pub type Report = snowfall(Snowfall) | pass(Pass) | drift(Drift)
+
+pub Report is Json { tag = :member("type") }
+
+// The snow that fell in a zone over a period.
+pub data Snowfall { zone: Name, from: Moment, to: Moment, mm: Millimeters }
+  where from < to, "has to end after it starts"
+
+pub type Blade = up | down
+
+// A truck's run along a road, in either direction. It has no defaults for the lanes, the stretch or
+// the blade, so that a pass never gets credit for something that its report left out.
+pub data Pass {
+  at: Moment,
+  truck: Name,
+  road: Name,
+  lanes: LaneNames,
+  from_m: Meters,
+  to_m: Meters,
+  blade: Blade,
+  salt: Bool = false,
+}
+
+// Snow that has blown onto a road. Unless it says otherwise, it covers all of every lane.
+pub data Drift {
+  at: Moment,
+  road: Name,
+  lanes: LaneNames? = none,
+  from_m: Meters = 0,
+  to_m: Meters? = none,
+}
+
+pub type Refusal =
+  | unknown_zone(Text)
+  | unknown_road(Text)
+  | unknown_lane(Text)
+  | empty_stretch
+  | past_the_end(length_m: Int)
+  | overlapping_snowfall(from: Moment, to: Moment)
+
+Refusal is Shown {
+  fn text(self) -> Text {
+    match self {
+      :unknown_zone(name) => "the plan has no zone \"{name}\""
+      :unknown_road(name) => "the plan has no road \"{name}\""
+      :unknown_lane(name) => "the road has no lane \"{name}\""
+      :empty_stretch => "the stretch starts where it ends"
+      :past_the_end(length_m) => "the road is only {length_m} m long"
+      :overlapping_snowfall(from, to) => "it overlaps the zone's snowfall from {from} to {to}"
+    }
+  }
+}

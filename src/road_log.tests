@@ -1,0 +1,57 @@
+import ./helpers { demo_plan, minute, plowing }
+import ./snow { Accumulation }
+
+fn main_street() -> RoadLog { RoadLog.new(demo_plan().roads[0]) }
+
+// Lists the drifted stretches, on a day with no snowfall.
+fn RoadLog.drifts_at(self, minutes: Int) -> List<Text> {
+  (class, snow) = (demo_plan().classes[0], Accumulation.new())
+  @assess(Setting { class, snow, now: minute(minutes) }).lanes.flat_map(lane => {
+    lane.stretches
+      .filter(stretch => stretch.drifted_at is not none)
+      .map(stretch => "{lane.name} {stretch.from_m}-{stretch.to_m}")
+  })
+}
+
+fn drifted_main_street() -> RoadLog {
+  var log = main_street()
+  log.add_drift(Drift { at: minute(10), road: "Main St" })
+  log
+}
+
+test "a drift covers the whole road, unless it says where it is" {
+  expect drifted_main_street().drifts_at(10) == ["east 0-4000", "west 0-4000"]
+
+  var log = main_street()
+  log.add_drift(Drift { at: minute(10), road: "Main St", lanes: ["west"], from_m: 3000 })
+  expect log.drifts_at(10) == ["west 3000-4000"]
+  expect log.drifts_at(9).is_empty()
+}
+
+test "a pass clears its own lanes and stretch, in either direction" {
+  var log = drifted_main_street()
+  (from_m, to_m) = each((1000, 4000), (4000, 1000))
+  log.add_pass(plowing(20, "Main St", ["east"], from_m, to_m))
+  expect log.drifts_at(20) == ["east 0-1000", "west 0-4000"]
+}
+
+test "a pass with the blade up clears nothing" {
+  var log = drifted_main_street()
+  log.add_pass(Pass { ..plowing(20, "Main St", ["east", "west"], 0, 4000), blade: :up, salt: true })
+  expect log.drifts_at(20) == ["east 0-4000", "west 0-4000"]
+}
+
+test "a late report of a pass doesn't clear a drift from the same moment or after" {
+  var log = drifted_main_street()
+  log.add_pass(plowing(each(9, 10), "Main St", ["east", "west"], 0, 4000))
+  expect log.drifts_at(20) == ["east 0-4000", "west 0-4000"]
+}
+
+test "a report that doesn't fit the road is refused" {
+  var log = drifted_main_street()
+  expect log.add_pass(plowing(20, "Main St", ["east", "up"], 0, 10)) fails :unknown_lane("up")
+  expect log.add_pass(plowing(20, "Main St", ["east"], 4001, 0)) fails :past_the_end(4000)
+  expect log.add_pass(plowing(20, "Main St", ["east"], 5, 5)) fails :empty_stretch
+  expect log.add_drift(Drift { at: minute(5), road: "Main St", from_m: 4000 }) fails :empty_stretch
+  expect log.drifts_at(20) == ["east 0-4000", "west 0-4000"]
+}
