@@ -1,0 +1,55 @@
+// The library's entry point. Make a County from a plan, give it reports in any order, and ask for
+// its standing at any moment.
+import json { Json }
+import ./conditions { RoadStanding, Setting }
+import ./plan { Network, Plan }
+import ./reports { Refusal, Report }
+import ./road_log { RoadLog }
+import ./snow { Accumulation, Fall }
+import ./weather { Weather }
+
+pub type County { network: Network, zones: Map<Text, Weather>, roads: Map<Text, RoadLog> }
+
+pub fn County.new(plan: Plan) -> County {
+  network = Network.new(plan)
+  zones = Map<Text, Weather>.of(plan.zones, zone => (zone, Weather.new()))
+  roads = Map<Text, RoadLog>.of(plan.roads, road => (road.name, RoadLog.new(road)))
+  County { network, zones, roads }
+}
+
+pub fn County.record(edit self, report: Report) {
+  // A report that's refused changes nothing.
+  claim if fails { identical(self, old self) }
+
+  match report {
+    :snowfall(snowfall) => {
+      edit zone = @zones.get(snowfall.zone) else fail Refusal.unknown_zone(snowfall.zone)
+      zone.add_fall(Fall { from: snowfall.from, to: snowfall.to, amount: snowfall.mm })
+    }
+    :pass(pass) => {
+      edit road = @roads.get(pass.road) else fail Refusal.unknown_road(pass.road)
+      road.add_pass(pass)
+    }
+    :drift(drift) => {
+      edit road = @roads.get(drift.road) else fail Refusal.unknown_road(drift.road)
+      road.add_drift(drift)
+    }
+  }
+}
+
+pub data Standing { at: Moment, roads: List<RoadStanding> }
+
+pub Standing is Json
+
+// Nothing that happened after `now` counts, so this can also say how things stood in the past.
+pub fn County.standing(self, now: Moment) -> Standing {
+  Standing { at: now, roads: @assess_roads(now) }
+}
+
+fn County.assess_roads(self, now: Moment) -> List<RoadStanding> {
+  snow_by_zone = Map<Text, Accumulation>.of_pairs(@zones.map((name, zone) => (name, zone.snow())))
+  @roads.map((_, log) => {
+    snow = snow_by_zone.get(log.road.zone) else panic("Network.new checked each road's zone")
+    log.assess(Setting { class: @network.class_of(log.road), snow, now })
+  })
+}
