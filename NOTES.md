@@ -21,3 +21,12 @@
 6. A route first met its target at the first moment after the storm when all its roads were clear.
    A later drift or a later storm doesn't take that away.
 7. Reports that arrive late, out of order or twice give the same standing.
+
+## Other rules
+- Snow falls at an even rate over its report's period. A zone's periods can't overlap, apart from an
+  exact repeat, since the same snow could be counted twice.
+- A plow doesn't remove salt or a drift from the same moment, so salt spread behind a blade stays.
+- When the temperature changes, salt keeps its share of its lifetime: half of four hours becomes half
+  of two. It's gone for good once it's colder than every row of the table.
+- Until a zone has a temperature, salt there gets the table's shortest lifetime. Of two readings for
+  one moment, the colder counts.

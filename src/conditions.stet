@@ -1,11 +1,12 @@
 // Works out the condition of a stretch, a lane and a road at one moment.
 import ./lanes { Lane, Stretch, Surface }
 import ./plan { Class }
+import ./salt { SaltWear }
 import ./snow { Accumulation, TotalMillimeters, depth_of, millimeters_of }
 import ./units { Meters }
 
 // All that a road's condition depends on, apart from what was done to its lanes.
-pub data Setting { class: read Class, snow: read Accumulation, now: Moment }
+pub data Setting { class: read Class, snow: read Accumulation, salt: read SaltWear, now: Moment }
 
 // Whether a surface that has been left alone needs a pass at this moment.
 pub spec fn needs_pass(setting: Setting, surface: Surface, at: Moment) -> Bool {
@@ -31,11 +32,20 @@ fn earlier(a: Moment?, b: Moment?) -> Moment? {
   if a is some(first) and b is some(second) { min(first, second) } else { a else b }
 }
 
+// Returns when the salt on a surface will be gone, or none if it has no salt that still works.
+fn Setting.salted_until(self, surface: Surface) -> Moment? {
+  claim (result is not none) == (surface.salted_at is some(at) and @now < @salt.worn_at(at))
+
+  worn_at = @salt.worn_at(try surface.salted_at)
+  if @now < worn_at { worn_at } else { none }
+}
+
 pub data StretchStanding {
   from_m: Meters,
   to_m: Meters,
   snow_mm: TotalMillimeters,
   plowed_at: Moment?,
+  salted_until: Moment?,
   drifted_at: Moment?,
   waiting_since: Moment?,
 }
@@ -47,6 +57,7 @@ fn Setting.assess_stretch(self, stretch: Stretch) -> StretchStanding {
     to_m: span.to_m,
     snow_mm: millimeters_of(@snow.depth_since(surface.plowed_at, @now)),
     plowed_at: surface.plowed_at,
+    salted_until: @salted_until(surface),
     drifted_at: surface.drifted_at,
     waiting_since: @waiting_since(surface),
   }
@@ -60,6 +71,7 @@ pub data LaneStanding {
   condition: Condition,
   snow_mm: TotalMillimeters,
   waiting_since: Moment?,
+  salted_m: Meters,
   stretches: List<StretchStanding>,
 }
 
@@ -82,7 +94,9 @@ pub fn Setting.assess_lane(self, name: Str, lane: Lane) -> LaneStanding {
   }
 
   snow_mm = stretches.map(stretch => stretch.snow_mm).max() else panic("a lane has a stretch")
-  LaneStanding { name, condition, snow_mm, waiting_since, stretches }
+  salted = stretches.filter(stretch => stretch.salted_until is not none)
+  salted_m = salted.sum(stretch => stretch.to_m - stretch.from_m)
+  LaneStanding { name, condition, snow_mm, waiting_since, salted_m, stretches }
 }
 
 pub data RoadStanding { name: Text, is_clear: Bool, lanes: List<LaneStanding> }

@@ -8,6 +8,7 @@ fn event(minutes: Int, action: Action, from_m: Meters, to_m: Meters) -> Event {
 }
 
 // Assesses an arterial of 1,000 m, which needs a pass at 20 mm, under 10 mm an hour from minute 0.
+// Salt lasts two hours.
 fn road_at(now: Moment, events_by_lane: [List<Event>]) -> RoadStanding {
   var snow = Accumulation.new()
   snow.add(Fall { from: minute(0), to: minute(600), amount: 100 })
@@ -17,8 +18,9 @@ fn road_at(now: Moment, events_by_lane: [List<Event>]) -> RoadStanding {
     NamedLane { name: "lane", lane }
   })
 
-  class = demo_plan().classes[0]
-  Setting { class, snow, now }.assess_road("road", road_lanes)
+  plan = demo_plan()
+  salt = SaltWear.new(plan.salt_lifetimes, [])
+  Setting { class: plan.classes[0], snow, salt, now }.assess_road("road", road_lanes)
 }
 
 fn lane_at(now: Moment, events: List<Event>) -> LaneStanding { road_at(now, [events]).lanes[0] }
@@ -50,4 +52,15 @@ test "a road is clear only when all its lanes are" {
   expect road_at(minute(180), [plowed, plowed]).is_clear
   expect not road_at(minute(180), [plowed, []]).is_clear
   expect not road_at(minute(180), [[], plowed]).is_clear
+}
+
+test "salt counts until it's plowed off or worn away" {
+  events: List<Event> = [event(0, :salt, 0, 1000), event(10, :plow, 0, 300)]
+  expect lane_at(minute(119), events).salted_m == 700
+  expect lane_at(minute(119), events).stretches[1].salted_until == minute(120)
+  expect lane_at(minute(120), events).salted_m == 0
+}
+
+test "salt doesn't stop a wait" {
+  expect lane_at(minute(180), [event(170, :salt, 0, 1000)]).waiting_since == minute(120)
 }

@@ -5,6 +5,7 @@ import ./conditions { RoadStanding, Setting }
 import ./plan { Network, Plan }
 import ./reports { Refusal, Report }
 import ./road_log { RoadLog }
+import ./salt { Reading, SaltWear }
 import ./snow { Accumulation, Fall }
 import ./weather { Weather }
 
@@ -26,6 +27,10 @@ pub fn County.record(edit self, report: Report) {
       edit zone = @zones.get(snowfall.zone) else fail Refusal.unknown_zone(snowfall.zone)
       zone.add_fall(Fall { from: snowfall.from, to: snowfall.to, amount: snowfall.mm })
     }
+    :temperature(reading) => {
+      edit zone = @zones.get(reading.zone) else fail Refusal.unknown_zone(reading.zone)
+      zone.add_reading(Reading { at: reading.at, celsius: reading.celsius })
+    }
     :pass(pass) => {
       edit road = @roads.get(pass.road) else fail Refusal.unknown_road(pass.road)
       road.add_pass(pass)
@@ -46,10 +51,19 @@ pub fn County.standing(self, now: Moment) -> Standing {
   Standing { at: now, roads: @assess_roads(now) }
 }
 
+// What a zone's weather does to its roads.
+data Effects { snow: Accumulation, salt: SaltWear }
+
 fn County.assess_roads(self, now: Moment) -> List<RoadStanding> {
-  snow_by_zone = Map<Text, Accumulation>.of_pairs(@zones.map((name, zone) => (name, zone.snow())))
+  var effects_by_zone = Map<Text, Effects>()
+  for name, weather in @zones {
+    salt = SaltWear.new(@network.salt_lifetimes, weather.readings_until(now))
+    effects_by_zone[name] = Effects { snow: weather.snow(), salt }
+  }
+
   @roads.map((_, log) => {
-    snow = snow_by_zone.get(log.road.zone) else panic("Network.new checked each road's zone")
-    log.assess(Setting { class: @network.class_of(log.road), snow, now })
+    zone = effects_by_zone.get(log.road.zone) else panic("Network.new checked each road's zone")
+    class = @network.class_of(log.road)
+    log.assess(Setting { class, snow: zone.snow, salt: zone.salt, now })
   })
 }

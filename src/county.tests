@@ -1,7 +1,7 @@
 import ./conditions { LaneStanding }
 import ./helpers { demo_plan, minute, plowing }
-import ./reports { Drift, Snowfall }
-import ./units { Millimeters }
+import ./reports { Drift, Pass, Snowfall, Temperature }
+import ./units { Celsius, Millimeters }
 
 fn snowing(zone: Str, from: Int, to: Int, mm: Millimeters) -> Report {
   :snowfall(Snowfall { zone, from: minute(from), to: minute(to), mm })
@@ -50,4 +50,30 @@ test "a report about a place that isn't in the plan is refused" {
   expect county.record(snowing("peak", 0, 60, 1)) fails :unknown_zone("peak")
   expect county.record(:pass(plowing(0, "Elm", ["east"], 0, 1))) fails :unknown_road("Elm")
   expect county.record(:drift(Drift { at: minute(0), road: "Elm" })) fails :unknown_road("Elm")
+}
+
+fn reading(minutes: Int, zone: Str, celsius: Celsius) -> Report {
+  :temperature(Temperature { at: minute(minutes), zone, celsius })
+}
+
+fn plowing_and_salting(minutes: Int) -> Report {
+  :pass(Pass { ..plowing(minutes, "Main St", ["east"], 0, 4000), salt: true })
+}
+
+test "salt behind a blade stays, and wears by the readings so far in its own zone" {
+  county = county_after([
+    reading(120, "valley", -8),
+    reading(0, "valley", -1),
+    reading(10, "ridge", -30),
+    plowing_and_salting(0),
+  ])
+  expect county.main_east(119).stretches[0].salted_until == minute(240)
+  expect county.main_east(120).stretches[0].salted_until == minute(180)
+  expect county.main_east(180).salted_m == 0
+}
+
+test "of two readings for one moment, the colder counts" {
+  readings: List<Report> = [reading(0, "valley", -1), reading(0, "valley", -8)]
+  county = county_after(each(readings, readings.reversed()) + [plowing_and_salting(0)])
+  expect county.main_east(0).stretches[0].salted_until == minute(120)
 }

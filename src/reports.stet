@@ -1,15 +1,18 @@
 // What comes in during a storm, and the reasons why it may be refused.
 import json { Json }
 import ./plan { LaneNames }
-import ./units { Meters, Millimeters, Name }
+import ./units { Celsius, Meters, Millimeters, Name }
 
-pub type Report = snowfall(Snowfall) | pass(Pass) | drift(Drift)
+pub type Report = snowfall(Snowfall) | temperature(Temperature) | pass(Pass) | drift(Drift)
 
 pub Report is Json { tag = :member("type") }
 
 // The snow that fell in a zone over a period.
 pub data Snowfall { zone: Name, from: Moment, to: Moment, mm: Millimeters }
   where from < to, "has to end after it starts"
+
+// It holds until the zone's next one.
+pub data Temperature { at: Moment, zone: Name, celsius: Celsius }
 
 pub type Blade = up | down
 

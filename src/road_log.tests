@@ -1,12 +1,13 @@
 import ./helpers { demo_plan, minute, plowing }
+import ./salt { SaltWear }
 import ./snow { Accumulation }
 
 fn main_street() -> RoadLog { RoadLog.new(demo_plan().roads[0]) }
 
 // Lists the drifted stretches, on a day with no snowfall.
 fn RoadLog.drifts_at(self, minutes: Int) -> List<Text> {
-  (class, snow) = (demo_plan().classes[0], Accumulation.new())
-  @assess(Setting { class, snow, now: minute(minutes) }).lanes.flat_map(lane => {
+  (class, snow, salt) = (demo_plan().classes[0], Accumulation.new(), SaltWear.new([], []))
+  @assess(Setting { class, snow, salt, now: minute(minutes) }).lanes.flat_map(lane => {
     lane.stretches
       .filter(stretch => stretch.drifted_at is not none)
       .map(stretch => "{lane.name} {stretch.from_m}-{stretch.to_m}")
