@@ -83,6 +83,13 @@ pub fn Setting.assess_lane(self, name: Str, lane: Lane) -> LaneStanding {
   // A lane is clear just when none of it needs a pass.
   claim (result.condition is :clear) == not lane_needs_pass(self, lane, @now)
 
+  // It has been waiting since the first moment at which any of it did.
+  claim every at: Moment {
+    if at <= @now {
+      (result.waiting_since is some(since) and since <= at) == lane_needs_pass(self, lane, at)
+    }
+  }
+
   stretches = lane.stretches.map(stretch => @assess_stretch(stretch))
   waiting_since = stretches.filter_map(stretch => stretch.waiting_since).min()
   condition: Condition = if waiting_since is none {

@@ -2,6 +2,7 @@
 // its standing at any moment.
 import json { Json }
 import ./conditions { RoadStanding, Setting }
+import ./escalation { OverdueLane, overdue_lanes }
 import ./plan { Network, Plan }
 import ./reports { Refusal, Report }
 import ./road_log { RoadLog }
@@ -42,13 +43,30 @@ pub fn County.record(edit self, report: Report) {
   }
 }
 
-pub data Standing { at: Moment, roads: List<RoadStanding> }
+pub data Standing {
+  at: Moment,
+  overdue: List<OverdueLane>,             // The one that was due first comes first.
+  needing_supervisor: List<OverdueLane>,  // These are in `overdue` too.
+  roads: List<RoadStanding>,
+}
 
 pub Standing is Json
 
 // Nothing that happened after `now` counts, so this can also say how things stood in the past.
 pub fn County.standing(self, now: Moment) -> Standing {
-  Standing { at: now, roads: @assess_roads(now) }
+  roads = @assess_roads(now)
+  overdue = @list_overdue(roads, now)
+  needing_supervisor = overdue.filter(lane => lane.needs_supervisor)
+  Standing { at: now, overdue, needing_supervisor, roads }
+}
+
+fn County.list_overdue(self, standings: [RoadStanding], now: Moment) -> List<OverdueLane> {
+  overdue = standings.flat_map(standing => {
+    road = @network.roads.get(standing.name) else panic("a standing is of a road in the plan")
+    overdue_lanes(road, @network.class_of(road), standing.lanes, now)
+  })
+
+  overdue.sorted_by(lane => lane.due_at)
 }
 
 // What a zone's weather does to its roads.

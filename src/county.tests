@@ -77,3 +77,28 @@ test "of two readings for one moment, the colder counts" {
   county = county_after(each(readings, readings.reversed()) + [plowing_and_salting(0)])
   expect county.main_east(0).stretches[0].salted_until == minute(120)
 }
+
+fn names(lanes: [OverdueLane]) -> List<Text> { lanes.map(each => "{each.road} {each.lane}") }
+
+test "a lane is overdue, and then needs a supervisor, only once each time has been exceeded" {
+  county = county_after([:drift(Drift { at: minute(0), road: "Main St", lanes: ["west"] })])
+  expect county.standing(minute(60)).overdue.is_empty()
+  expect names(county.standing(minute(60) + 1us).overdue) == ["Main St west"]
+  expect county.standing(minute(120)).needing_supervisor.is_empty()
+  expect names(county.standing(minute(120) + 1us).needing_supervisor) == ["Main St west"]
+  expect names(county.standing(minute(5_000_000_000)).overdue) == ["Main St west"]
+}
+
+test "overdue lanes come in the order that they were due, and ties in the plan's order" {
+  county = county_after([
+    :drift(Drift { at: minute(0), road: "Mill Ln" }),
+    :drift(Drift { at: minute(200), road: "Main St" }),
+    :drift(Drift { at: minute(100), road: "Ridge Rd" }),
+    :pass(plowing(290, "Ridge Rd", ["north"], 0, 7000)),
+    :pass(plowing(295, "Ridge Rd", ["south"], 7000, 1)),
+  ])
+  standing = county.standing(minute(300))
+  expect names(standing.overdue)
+    == ["Ridge Rd south", "Mill Ln both", "Main St east", "Main St west"]
+  expect names(standing.needing_supervisor) == ["Ridge Rd south"]
+}
