@@ -30,3 +30,5 @@
   of two. It's gone for good once it's colder than every row of the table.
 - Until a zone has a temperature, salt there gets the table's shortest lifetime. Of two readings for
   one moment, the colder counts.
+- A lane that has waited exactly its class's time isn't overdue yet.
+- Any truck's pass counts, whoever has the route. A route can't go to two trucks at the same moment.

@@ -6,47 +6,63 @@ import ./escalation { OverdueLane, overdue_lanes }
 import ./plan { Network, Plan }
 import ./reports { Refusal, Report }
 import ./road_log { RoadLog }
+import ./roster { Roster }
 import ./salt { Reading, SaltWear }
 import ./snow { Accumulation, Fall }
 import ./weather { Weather }
 
-pub type County { network: Network, zones: Map<Text, Weather>, roads: Map<Text, RoadLog> }
+pub type County { ground: Ground, rosters: Map<Text, Roster> }
+
+// All that the waits are worked out from. It leaves out who has each route, so that a handover
+// can't change them.
+type Ground { network: Network, zones: Map<Text, Weather>, roads: Map<Text, RoadLog> }
 
 pub fn County.new(plan: Plan) -> County {
   network = Network.new(plan)
   zones = Map<Text, Weather>.of(plan.zones, zone => (zone, Weather.new()))
   roads = Map<Text, RoadLog>.of(plan.roads, road => (road.name, RoadLog.new(road)))
-  County { network, zones, roads }
+  rosters = Map<Text, Roster>.of(plan.routes, route => (route.name, Roster.new()))
+  County { ground: Ground { network, zones, roads }, rosters }
 }
 
 pub fn County.record(edit self, report: Report) {
   // A report that's refused changes nothing.
   claim if fails { identical(self, old self) }
 
+  // A handover changes nothing but who has the route.
+  claim if report is :handover(_) { identical(@ground, old @ground) }
+
   match report {
     :snowfall(snowfall) => {
-      edit zone = @zones.get(snowfall.zone) else fail Refusal.unknown_zone(snowfall.zone)
+      edit zone = @ground.zones.get(snowfall.zone) else fail Refusal.unknown_zone(snowfall.zone)
       zone.add_fall(Fall { from: snowfall.from, to: snowfall.to, amount: snowfall.mm })
     }
     :temperature(reading) => {
-      edit zone = @zones.get(reading.zone) else fail Refusal.unknown_zone(reading.zone)
+      edit zone = @ground.zones.get(reading.zone) else fail Refusal.unknown_zone(reading.zone)
       zone.add_reading(Reading { at: reading.at, celsius: reading.celsius })
     }
     :pass(pass) => {
-      edit road = @roads.get(pass.road) else fail Refusal.unknown_road(pass.road)
+      edit road = @ground.roads.get(pass.road) else fail Refusal.unknown_road(pass.road)
       road.add_pass(pass)
     }
     :drift(drift) => {
-      edit road = @roads.get(drift.road) else fail Refusal.unknown_road(drift.road)
+      edit road = @ground.roads.get(drift.road) else fail Refusal.unknown_road(drift.road)
       road.add_drift(drift)
+    }
+    :handover(handover) => {
+      edit roster = @rosters.get(handover.route) else fail Refusal.unknown_route(handover.route)
+      roster.hand_to(handover.truck, handover.at)
     }
   }
 }
+
+pub data RouteStanding { name: Text, truck: Text? }
 
 pub data Standing {
   at: Moment,
   overdue: List<OverdueLane>,             // The one that was due first comes first.
   needing_supervisor: List<OverdueLane>,  // These are in `overdue` too.
+  routes: List<RouteStanding>,
   roads: List<RoadStanding>,
 }
 
@@ -54,13 +70,19 @@ pub Standing is Json
 
 // Nothing that happened after `now` counts, so this can also say how things stood in the past.
 pub fn County.standing(self, now: Moment) -> Standing {
-  roads = @assess_roads(now)
-  overdue = @list_overdue(roads, now)
+  // The waits depend on the ground alone.
+  claim result.roads == @ground.assess_roads(now)
+  claim result.overdue == @ground.list_overdue(result.roads, now)
+  claim result.needing_supervisor == result.overdue.filter(lane => lane.needs_supervisor)
+
+  roads = @ground.assess_roads(now)
+  overdue = @ground.list_overdue(roads, now)
   needing_supervisor = overdue.filter(lane => lane.needs_supervisor)
-  Standing { at: now, overdue, needing_supervisor, roads }
+  routes = @rosters.map((name, roster) => RouteStanding { name, truck: roster.truck_at(now) })
+  Standing { at: now, overdue, needing_supervisor, routes, roads }
 }
 
-fn County.list_overdue(self, standings: [RoadStanding], now: Moment) -> List<OverdueLane> {
+fn Ground.list_overdue(self, standings: [RoadStanding], now: Moment) -> List<OverdueLane> {
   overdue = standings.flat_map(standing => {
     road = @network.roads.get(standing.name) else panic("a standing is of a road in the plan")
     overdue_lanes(road, @network.class_of(road), standing.lanes, now)
@@ -72,7 +94,7 @@ fn County.list_overdue(self, standings: [RoadStanding], now: Moment) -> List<Ove
 // What a zone's weather does to its roads.
 data Effects { snow: Accumulation, salt: SaltWear }
 
-fn County.assess_roads(self, now: Moment) -> List<RoadStanding> {
+fn Ground.assess_roads(self, now: Moment) -> List<RoadStanding> {
   var effects_by_zone = Map<Text, Effects>()
   for name, weather in @zones {
     salt = SaltWear.new(@network.salt_lifetimes, weather.readings_until(now))

@@ -1,6 +1,6 @@
 import ./conditions { LaneStanding }
 import ./helpers { demo_plan, minute, plowing }
-import ./reports { Drift, Pass, Snowfall, Temperature }
+import ./reports { Drift, Handover, Pass, Snowfall, Temperature }
 import ./units { Celsius, Millimeters }
 
 fn snowing(zone: Str, from: Int, to: Int, mm: Millimeters) -> Report {
@@ -48,6 +48,8 @@ test "snow is never counted twice" {
 test "a report about a place that isn't in the plan is refused" {
   var county = county_after([])
   expect county.record(snowing("peak", 0, 60, 1)) fails :unknown_zone("peak")
+  expect county.record(reading(0, "peak", 0)) fails :unknown_zone("peak")
+  expect county.record(handing(0, "coast", "T1")) fails :unknown_route("coast")
   expect county.record(:pass(plowing(0, "Elm", ["east"], 0, 1))) fails :unknown_road("Elm")
   expect county.record(:drift(Drift { at: minute(0), road: "Elm" })) fails :unknown_road("Elm")
 }
@@ -101,4 +103,25 @@ test "overdue lanes come in the order that they were due, and ties in the plan's
   expect names(standing.overdue)
     == ["Ridge Rd south", "Mill Ln both", "Main St east", "Main St west"]
   expect names(standing.needing_supervisor) == ["Ridge Rd south"]
+}
+
+fn handing(minutes: Int, route: Str, truck: Str) -> Report {
+  :handover(Handover { at: minute(minutes), route, truck })
+}
+
+test "a handover changes the truck, and not the wait" {
+  county = county_after([
+    handing(100, "town", "T2"),
+    handing(10, "town", "T1"),
+    snowing("valley", 0, 60, 30),
+  ])
+  expect county.standing(minute(9)).routes[0].truck is none
+  expect county.standing(minute(99)).routes[0].truck == "T1"
+  expect county.standing(minute(100)).routes[0].truck == "T2"
+  expect county.standing(minute(101)).overdue[0].waiting_since == minute(40)
+}
+
+test "a route can't go to two trucks at the same moment" {
+  var county = county_after([handing(10, "town", "T1"), handing(10, "town", "T1")])
+  expect county.record(handing(10, "town", "T2")) fails :conflicting_handover("T1")
 }

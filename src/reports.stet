@@ -3,7 +3,12 @@ import json { Json }
 import ./plan { LaneNames }
 import ./units { Celsius, Meters, Millimeters, Name }
 
-pub type Report = snowfall(Snowfall) | temperature(Temperature) | pass(Pass) | drift(Drift)
+pub type Report =
+  | snowfall(Snowfall)
+  | temperature(Temperature)
+  | pass(Pass)
+  | drift(Drift)
+  | handover(Handover)
 
 pub Report is Json { tag = :member("type") }
 
@@ -38,13 +43,18 @@ pub data Drift {
   to_m: Meters? = none,
 }
 
+// Gives a route to a truck, until its next handover.
+pub data Handover { at: Moment, route: Name, truck: Name }
+
 pub type Refusal =
   | unknown_zone(Text)
   | unknown_road(Text)
   | unknown_lane(Text)
+  | unknown_route(Text)
   | empty_stretch
   | past_the_end(length_m: Int)
   | overlapping_snowfall(from: Moment, to: Moment)
+  | conflicting_handover(truck: Text)
 
 Refusal is Shown {
   fn text(self) -> Text {
@@ -52,9 +62,11 @@ Refusal is Shown {
       :unknown_zone(name) => "the plan has no zone \"{name}\""
       :unknown_road(name) => "the plan has no road \"{name}\""
       :unknown_lane(name) => "the road has no lane \"{name}\""
+      :unknown_route(name) => "the plan has no route \"{name}\""
       :empty_stretch => "the stretch starts where it ends"
       :past_the_end(length_m) => "the road is only {length_m} m long"
       :overlapping_snowfall(from, to) => "it overlaps the zone's snowfall from {from} to {to}"
+      :conflicting_handover(truck) => "the route was handed to \"{truck}\" at the same moment"
     }
   }
 }
