@@ -104,6 +104,6 @@ fn Ground.assess_roads(self, now: Moment) -> List<RoadStanding> {
   @roads.map((_, log) => {
     zone = effects_by_zone.get(log.road.zone) else panic("Network.new checked each road's zone")
     class = @network.class_of(log.road)
-    log.assess(Setting { class, snow: zone.snow, salt: zone.salt, now })
+    log.assess(Setting { class, snow: zone.snow, salt: zone.salt, now }).standing
   })
 }

@@ -65,6 +65,13 @@ pub fn Lane.surface_at(self, meter: Meters) -> Surface {
   @stretches[@index_at(meter)].surface
 }
 
+// Returns the stretches that have any part of the span.
+pub fn Lane.stretches_in(self, span: Span) -> [Stretch] {
+  require span.to_m <= @length
+
+  @stretches[@index_at(span.from_m)..@index_at(span.to_m - 1) + 1]
+}
+
 // Returns the index of the stretch that has this meter, or one past the last at the lane's end.
 fn Lane.index_at(self, meter: Meters) -> Int {
   claim 0 <= result <= @stretches.size

@@ -1,6 +1,7 @@
 // Keeps the passes and drifts that were reported on one road, and replays them.
 import ./conditions { NamedLane, RoadStanding, Setting }
-import ./lanes { Event, Lane }
+import ./lanes { Event, Lane, Stretch }
+import ./periods { Period }
 import ./plan { Road }
 import ./reports { Drift, Pass, Refusal }
 import ./units { Meters, Name, Span }
@@ -67,16 +68,39 @@ fn RoadLog.add_events(edit self, lane_names: [Name], events: [Event]) {
   }
 }
 
-pub fn RoadLog.assess(self, setting: Setting) -> RoadStanding {
-  replayed = @lanes.map(log => NamedLane { name: log.name, lane: @replay(log, setting) })
-  setting.assess_road(@road.name, replayed)
+// `waits` covers each moment so far at which the road wasn't clear. Its periods may overlap.
+pub data Assessment { standing: RoadStanding, waits: List<Period> }
+
+pub fn RoadLog.assess(self, setting: Setting) -> Assessment {
+  var waits = List<Period>()
+  replayed =
+    @lanes.map(log => NamedLane { name: log.name, lane: @replay(log, setting, edit waits) })
+  Assessment { standing: setting.assess_road(@road.name, replayed), waits }
 }
 
-fn RoadLog.replay(self, log: LaneLog, setting: Setting) -> Lane {
+fn RoadLog.replay(self, log: LaneLog, setting: Setting, edit waits: List<Period>) -> Lane {
   var events = log.events.filter(event => event.at <= setting.now)
   events.sort_by(event => (event.at, Int(event.action)))
 
   var lane = Lane.new(@road.length_m)
-  for event in events { lane.apply(event) }
+  for event in events {
+    // Only a plow ends a wait, so the others are still going on at the end.
+    if event.action is :plow
+        and earliest_wait(setting, lane.stretches_in(event.span)) is some(since)
+        and since < event.at {
+      waits.push(Period { first: since, last: event.at - 1us })
+    }
+
+    lane.apply(event)
+  }
+
+  if earliest_wait(setting, lane.stretches) is some(since) {
+    waits.push(Period { first: since, last: setting.now })
+  }
+
   lane
+}
+
+fn earliest_wait(setting: Setting, stretches: [Stretch]) -> Moment? {
+  stretches.filter_map(stretch => setting.waiting_since(stretch.surface)).min()
 }

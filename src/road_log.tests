@@ -4,10 +4,13 @@ import ./snow { Accumulation }
 
 fn main_street() -> RoadLog { RoadLog.new(demo_plan().roads[0]) }
 
-// Lists the drifted stretches, on a day with no snowfall.
-fn RoadLog.drifts_at(self, minutes: Int) -> List<Text> {
+fn RoadLog.assess_without_snow(self, minutes: Int) -> Assessment {
   (class, snow, salt) = (demo_plan().classes[0], Accumulation.new(), SaltWear.new([], []))
-  @assess(Setting { class, snow, salt, now: minute(minutes) }).lanes.flat_map(lane => {
+  @assess(Setting { class, snow, salt, now: minute(minutes) })
+}
+
+fn RoadLog.drifts_at(self, minutes: Int) -> List<Text> {
+  @assess_without_snow(minutes).standing.lanes.flat_map(lane => {
     lane.stretches
       .filter(stretch => stretch.drifted_at is not none)
       .map(stretch => "{lane.name} {stretch.from_m}-{stretch.to_m}")
@@ -55,4 +58,23 @@ test "a report that doesn't fit the road is refused" {
   expect log.add_pass(plowing(20, "Main St", ["east"], 5, 5)) fails :empty_stretch
   expect log.add_drift(Drift { at: minute(5), road: "Main St", from_m: 4000 }) fails :empty_stretch
   expect log.drifts_at(20) == ["east 0-4000", "west 0-4000"]
+}
+
+test "each pass ends the wait of what it covered, and the rest goes on" {
+  var log = main_street()
+  log.add_drift(Drift {
+    at: minute(10),
+    road: "Main St",
+    lanes: ["east"],
+    from_m: 1000,
+    to_m: 2000,
+  })
+
+  log.add_pass(plowing(15, "Main St", ["east"], 0, 1000))
+  log.add_pass(plowing(16, "Main St", ["east"], 2000, 4000))
+  log.add_pass(plowing(20, "Main St", ["east"], 0, 1001))
+  log.add_pass(plowing(30, "Main St", ["east"], 1001, 4000))
+  ended = Period { first: minute(10), last: minute(20) - 1us }
+  expect log.assess_without_snow(25).waits == [ended, Period { ..ended, last: minute(25) }]
+  expect log.assess_without_snow(40).waits == [ended, Period { ..ended, last: minute(30) - 1us }]
 }
