@@ -10,7 +10,8 @@
   after-storm target then starts again. Time with no snowfall report counts as dry, so a late
   report can change an earlier answer.
 - **What is an after-storm target?** We take it to be that all of a route's roads are clear at once,
-  within a time that the route sets.
+  within a time that the route sets. Clear means below the class's plowing depth and not bare
+  pavement, so after a light storm a route can meet its target with no pass.
 
 ## Rules that must always hold
 1. A pass counts only for the lanes and stretches that it covered with the blade down.

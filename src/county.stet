@@ -3,12 +3,14 @@
 import json { Json }
 import ./conditions { RoadStanding, Setting }
 import ./escalation { OverdueLane, overdue_lanes }
-import ./plan { Network, Plan }
+import ./periods { Timeline }
+import ./plan { Network, Plan, Route }
 import ./reports { Refusal, Report }
-import ./road_log { RoadLog }
+import ./road_log { Assessment, RoadLog }
 import ./roster { Roster }
 import ./salt { Reading, SaltWear }
 import ./snow { Accumulation, Fall }
+import ./storms { RouteRecord, StormStanding, find_storms }
 import ./weather { Weather }
 
 pub type County { ground: Ground, rosters: Map<Text, Roster> }
@@ -56,7 +58,7 @@ pub fn County.record(edit self, report: Report) {
   }
 }
 
-pub data RouteStanding { name: Text, truck: Text? }
+pub data RouteStanding { name: Text, truck: Text?, storms: List<StormStanding> }
 
 pub data Standing {
   at: Moment,
@@ -71,30 +73,59 @@ pub Standing is Json
 // Nothing that happened after `now` counts, so this can also say how things stood in the past.
 pub fn County.standing(self, now: Moment) -> Standing {
   // The waits depend on the ground alone.
-  claim result.roads == @ground.assess_roads(now)
+  claim result.roads == @ground.assess_roads(now).map(road => road.standing)
   claim result.overdue == @ground.list_overdue(result.roads, now)
   claim result.needing_supervisor == result.overdue.filter(lane => lane.needs_supervisor)
 
-  roads = @ground.assess_roads(now)
+  assessments = @ground.assess_roads(now)
+  roads = assessments.map(road => road.standing)
   overdue = @ground.list_overdue(roads, now)
   needing_supervisor = overdue.filter(lane => lane.needs_supervisor)
-  routes = @rosters.map((name, roster) => RouteStanding { name, truck: roster.truck_at(now) })
+  by_route = assessments.group_by(road => @ground.network.road_named(road.standing.name).route)
+  routes = @ground.network.routes.map((name, route) => {
+    roster = @rosters.get(name) else panic("County.new made a roster for each route")
+    storms = @ground.judge_storms(route, by_route.get(name) else [], now)
+    RouteStanding { name, truck: roster.truck_at(now), storms }
+  })
+
   Standing { at: now, overdue, needing_supervisor, routes, roads }
 }
 
 fn Ground.list_overdue(self, standings: [RoadStanding], now: Moment) -> List<OverdueLane> {
   overdue = standings.flat_map(standing => {
-    road = @network.roads.get(standing.name) else panic("a standing is of a road in the plan")
+    road = @network.road_named(standing.name)
     overdue_lanes(road, @network.class_of(road), standing.lanes, now)
   })
 
   overdue.sorted_by(lane => lane.due_at)
 }
 
+fn Ground.judge_storms(
+  self,
+  route: Route,
+  roads: [Assessment],
+  now: Moment,
+) -> List<StormStanding> {
+  zone_names = Set<Text>.of(roads.map(road => @network.road_named(road.standing.name).zone))
+  falls = zone_names.keys().flat_map(name => {
+    weather = @zones.get(name) else panic("Network.new checked each road's zone")
+    weather.falls()
+  })
+
+  record = RouteRecord {
+    target: route.after_storm_minutes * 1m,
+    storm_gap: @network.storm_gap,
+    waits: Timeline.new(roads.flat_map(road => road.waits)),
+    now,
+  }
+
+  find_storms(falls, @network.storm_gap, now).periods.map(storm => record.judge(storm))
+}
+
 // What a zone's weather does to its roads.
 data Effects { snow: Accumulation, salt: SaltWear }
 
-fn Ground.assess_roads(self, now: Moment) -> List<RoadStanding> {
+fn Ground.assess_roads(self, now: Moment) -> List<Assessment> {
   var effects_by_zone = Map<Text, Effects>()
   for name, weather in @zones {
     salt = SaltWear.new(@network.salt_lifetimes, weather.readings_until(now))
@@ -104,6 +135,6 @@ fn Ground.assess_roads(self, now: Moment) -> List<RoadStanding> {
   @roads.map((_, log) => {
     zone = effects_by_zone.get(log.road.zone) else panic("Network.new checked each road's zone")
     class = @network.class_of(log.road)
-    log.assess(Setting { class, snow: zone.snow, salt: zone.salt, now }).standing
+    log.assess(Setting { class, snow: zone.snow, salt: zone.salt, now })
   })
 }

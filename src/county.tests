@@ -125,3 +125,30 @@ test "a route can't go to two trucks at the same moment" {
   var county = county_after([handing(10, "town", "T1"), handing(10, "town", "T1")])
   expect county.record(handing(10, "town", "T2")) fails :conflicting_handover("T1")
 }
+
+test "a route meets its target when its last lane is plowed, and later snow doesn't undo that" {
+  county = county_after([
+    snowing("valley", 0, 60, 50),
+    :pass(plowing(70, "Main St", ["east", "west"], 0, 4000)),
+    :pass(plowing(90, "Mill Ln", ["both"], 0, 900)),
+    :drift(Drift { at: minute(100), road: "Main St" }),
+    snowing("valley", 1000, 1060, 50),
+  ])
+  expect county.standing(minute(89)).routes[0].storms[0].verdict == :pending
+  routes = county.standing(minute(2000)).routes
+  expect routes[0].storms.map(storm => storm.verdict) == [:met, :missed]
+  expect routes[0].storms[0].first_clear_at == minute(90)
+  expect routes[1].storms.is_empty()
+}
+
+test "a route's roads have to be clear at the same moment" {
+  county = county_after([
+    snowing("valley", 0, 60, 50),
+    :pass(plowing(70, "Main St", ["east", "west"], 0, 4000)),
+    :drift(Drift { at: minute(90), road: "Main St", lanes: ["west"] }),
+    :pass(plowing(90, "Mill Ln", ["both"], 0, 900)),
+    :pass(plowing(241, "Main St", ["west"], 0, 4000)),
+  ])
+  storm = county.standing(minute(300)).routes[0].storms[0]
+  expect storm.verdict == :met_late and storm.first_clear_at == minute(241)
+}

@@ -91,6 +91,10 @@ pub fn Network.new(plan: Plan) -> Network {
   }
 }
 
+pub fn Network.road_named(self, name: Str) -> read Road {
+  @roads.get(name) else panic("the name came from this plan")
+}
+
 pub fn Network.class_of(self, road: Road) -> read Class {
   @classes.get(road.class) else panic("Network.new checked each road's class")
 }

@@ -26,9 +26,11 @@ pub fn Weather.add_fall(edit self, fall: Fall) {
   _ = @falls_by_start.put(fall.from, fall)
 }
 
+pub fn Weather.falls(self) -> List<Fall> { @falls_by_start.values() }
+
 pub fn Weather.snow(self) -> Accumulation {
   var snow = Accumulation.new()
-  for fall in @falls_by_start.values() { snow.add(fall) }
+  for fall in @falls() { snow.add(fall) }
   snow
 }
 

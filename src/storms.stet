@@ -1,0 +1,68 @@
+// Groups a route's snowfall into storms, and judges the route against its target after each.
+import ./periods { Period, Timeline, covers }
+import ./snow { Fall }
+
+pub type Verdict =
+  | snowing  // The storm hasn't ended, so the target hasn't started.
+  | pending  // The route hasn't been clear yet, but there's still time.
+  | missed   // The route hasn't been clear yet, and its time is up.
+  | met
+  | met_late
+
+pub data StormStanding {
+  started_at: Moment,
+  ended_at: Moment? = none,
+  due_at: Moment? = none,
+  first_clear_at: Moment? = none,
+  verdict: Verdict,
+  may_resume: Bool = false,  // If it snowed now, that would be the same storm.
+}
+
+// Returns the storms that have started by `now`.
+pub fn find_storms(falls: [Fall], gap: Duration, now: Moment) -> Timeline {
+  started = falls.filter(fall => fall.amount > 0 and fall.from < now)
+  Timeline.new(started.map(fall => Period { first: fall.from, last: fall.to }), gap)
+}
+
+// A route's record up to `now`. `waits` covers each moment at which any of its roads wasn't clear.
+pub data RouteRecord { target: Duration, storm_gap: Duration, waits: Timeline, now: Moment }
+
+pub fn RouteRecord.judge(self, storm: Period) -> StormStanding {
+  // The time that's given is after the storm, and nothing was waiting then.
+  claim if result.first_clear_at is some(at) {
+    storm.last <= at <= @now and not covers(@waits.periods, at)
+  }
+
+  // Once the route has been clear, no later wait can take that away.
+  claim every at: Moment {
+    if storm.last <= at <= @now and not covers(@waits.periods, at) {
+      (result.first_clear_at is some(first) and first <= at)
+        and (result.verdict is :met or at > storm.last + @target)
+    }
+  }
+
+  // A route that was late never gets credit for being on time.
+  claim if result.verdict is :met {
+    result.first_clear_at is some(at) and at <= storm.last + @target
+  }
+
+  if @now < storm.last {
+    return StormStanding { started_at: storm.first, verdict: :snowing }
+  }
+
+  due_at = storm.last + @target
+  first_clear_at = @waits.first_free(Period { first: storm.last, last: @now })
+  verdict: Verdict = match first_clear_at {
+    some(at) => if at <= due_at { :met } else { :met_late }
+    none => if @now <= due_at { :pending } else { :missed }
+  }
+
+  StormStanding {
+    started_at: storm.first,
+    ended_at: storm.last,
+    due_at,
+    first_clear_at,
+    verdict,
+    may_resume: @now - storm.last <= @storm_gap,
+  }
+}
