@@ -80,7 +80,9 @@ pub fn RoadLog.assess(self, setting: Setting) -> Assessment {
 
 fn RoadLog.replay(self, log: LaneLog, setting: Setting, edit waits: List<Period>) -> Lane {
   var events = log.events.filter(event => event.at <= setting.now)
-  events.sort_by(event => (event.at, Int(event.action)))
+
+  // The span breaks ties, or the order of arrival would decide where the stretches are cut.
+  events.sort_by(event => (event.at, Int(event.action), event.span.from_m, event.span.to_m))
 
   var lane = Lane.new(@road.length_m)
   for event in events {

@@ -78,3 +78,10 @@ test "each pass ends the wait of what it covered, and the rest goes on" {
   expect log.assess_without_snow(25).waits == [ended, Period { ..ended, last: minute(25) }]
   expect log.assess_without_snow(40).waits == [ended, Period { ..ended, last: minute(30) - 1us }]
 }
+
+test "two passes at one moment leave the same stretches, whichever is reported first" {
+  var a = main_street(), b = main_street()
+  for to_m in [2000, 4000] { a.add_pass(plowing(20, "Main St", ["east"], 0, to_m)) }
+  for to_m in [4000, 2000] { b.add_pass(plowing(20, "Main St", ["east"], 0, to_m)) }
+  expect a.assess_without_snow(30) == b.assess_without_snow(30)
+}
