@@ -33,3 +33,5 @@
   one moment, the colder counts.
 - A lane that has waited exactly its class's time isn't overdue yet.
 - Any truck's pass counts, whoever has the route. A route can't go to two trucks at the same moment.
+- If any report is refused, the command prints no standing, since one that left out a drift or a
+  snowfall could call a road clear when it isn't.
