@@ -1,9 +1,10 @@
-// snow-routes PLAN [REPORTS] [--at TIME]
+// snow-routes PLAN [REPORTS] [--at TIME] [--json]
 import cli
 import io
 import json
 import system
 import time
+import ./board
 import ./county { County }
 import ./plan { Plan }
 import ./reports { Refusal, Report }
@@ -14,9 +15,12 @@ data Options {
   plan: cli.File,
   reports: cli.File?,
   at: time.Timestamp?,  // show this moment and not the present, as in 2027-01-07T09:00:00Z
+  as_json: Bool,        // print JSON, with every stretch of every lane
 }
 
-Options is cli.Cli { plan as "PLAN", reports as "REPORTS", at as "--at TIME" }
+Options is cli.Cli {
+  plan as "PLAN", reports as "REPORTS", at as "--at TIME", as_json as "--json"
+}
 
 type InvalidInput { message: Text }
 
@@ -55,7 +59,8 @@ fn run(options: Options) {
   var county = read_plan(options.plan)
   read_reports(edit county, options.reports)
   standing = county.standing(options.at?.moment() else Clock.now())
-  Console.print(json.encode(standing))
+  output = if options.as_json { json.encode(standing) } else { board.render(standing) }
+  Console.print(output.trim_end())
 }
 
 fn main() -> u8 {

@@ -13,20 +13,22 @@ fn with_tool(scene: fn()) {
 
 test "the standing is printed as JSON, from a file or from standard input" with scenarios {
   with_tool(() => {
-    output = run_command("plan storm --at 2027-01-07T04:00:00-05:00")
+    output = run_command("plan storm --json --at 2027-01-07T04:00:00-05:00")
     standing = json.try_decode<Standing>(output.stdout) else panic("{output.stderr}")
     expect standing.at == minute(540)
     expect standing.overdue.map(lane => lane.road) == ["Ridge Rd", "Main St"]
     expect standing.needing_supervisor.map(lane => lane.road) == ["Ridge Rd"]
     expect standing.routes[0].storms[0].first_clear_at == minute(410)
-    expect run_command("plan --at 2027-01-07T09:00:00Z", input: demo_reports.utf8_lossy()) == output
+    expect run_command("plan --json --at 2027-01-07T09:00:00Z", input: demo_reports.utf8_lossy())
+      == output
   })
 }
 
 test "without --at, the standing is for the present" with scenarios {
   with_tool(() => {
     before = Clock.now()
-    standing = json.try_decode<Standing>(run_command("plan storm").stdout) else panic("it's JSON")
+    standing =
+      json.try_decode<Standing>(run_command("plan storm --json").stdout) else panic("it's JSON")
     expect before <= standing.at <= Clock.now()
   })
 }
