@@ -21,7 +21,8 @@
 5. Every lane that has waited longer than its class allows is listed, and no other lane is.
 6. A route first met its target at the first moment after the storm when all its roads were clear.
    A later drift or a later storm doesn't take that away.
-7. Reports that arrive late, out of order or twice give the same standing.
+7. Reports that arrive late, out of order or twice give the same standing. One that contradicts
+   another is refused if the two can't both count.
 
 ## Other rules
 - Snow falls at an even rate over its report's period. A zone's periods can't overlap, apart from an
