@@ -7,7 +7,7 @@ import time
 import ./board
 import ./county { County }
 import ./plan { Plan }
-import ./reports { Refusal, Report }
+import ./reports { Report }
 
 // Shows the standing of a county's roads, from its plan (JSON) and its reports (a JSON object on
 // each line). Without REPORTS, it reads them from standard input.

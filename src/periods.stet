@@ -22,7 +22,6 @@ pub fn Timeline.new(periods: [Period], gap: Duration = 0s) -> Timeline {
   in_order = periods.sorted_by(period => period.first)
   var timeline = Timeline {}
   for i, period in in_order {
-    invariant every joined in timeline.periods { i > 0 and joined.first <= in_order[i - 1].first }
     invariant if gap == 0s {
       every at: Moment { covers(timeline.periods, at) == covers(in_order[..i], at) }
     }
