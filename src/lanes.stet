@@ -24,6 +24,15 @@ pub fn Surface.after(self, event: Event) -> Surface {
     result.drifted_at == @drifted_at
   }
 
+  // A drift is always noted, and nothing else leaves one.
+  claim if @drifted_at is none {
+    result.drifted_at == if event.action is :drift { some(event.at) } else { none }
+  }
+
+  // New salt replaces the old, and a drift leaves it alone.
+  claim if event.action is :salt { result.salted_at == event.at }
+  claim if event.action is :drift { result.salted_at == @salted_at }
+
   match event.action {
     :plow => Surface { plowed_at: event.at }
     :salt => Surface { ..self, salted_at: event.at }

@@ -1,6 +1,6 @@
 // Keeps the passes and drifts that were reported on one road, and replays them.
 import ./conditions { NamedLane, RoadStanding, Setting }
-import ./lanes { Event, Lane, Stretch }
+import ./lanes { Action, Event, Lane, Stretch }
 import ./periods { Period }
 import ./plan { Road }
 import ./reports { Drift, Pass, Refusal }
@@ -10,32 +10,47 @@ import ./units { Meters, Name, Span }
 data LaneLog { name: Name, events: List<Event> = [] }
 
 pub type RoadLog { pub readonly road: Road, lanes: List<LaneLog> }
+  // Each of the road's lanes has a log, so that none can be left out of its standing.
+  claim @lanes.size == @road.lanes.size and every i, lane in @lanes { lane.name == @road.lanes[i] }
 
 pub fn RoadLog.new(road: Road) -> RoadLog {
+  claim result.road == road and every lane in result.lanes { lane.events.is_empty() }
+
   RoadLog { road, lanes: road.lanes.map(name => LaneLog { name }) }
 }
 
+// Whether a road has these lanes, and a stretch between these two distances.
+spec fn fits(road: Road, lane_names: [Name], start: Meters, end: Meters) -> Bool {
+  start != end
+    and start <= road.length_m
+    and end <= road.length_m
+    and every name in lane_names { road.lanes.has(name) }
+}
+
+// The one event between two distances, which may come in either order.
+spec fn event_between(at: Moment, action: Action, start: Meters, end: Meters) -> [Event] {
+  if start == end { return [] }
+  [Event { at, action, span: Span { from_m: min(start, end), to_m: max(start, end) } }]
+}
+
+// Whether this is the log that it `was`, with just these events added to just these lanes.
+spec fn RoadLog.has_gained(self, was: RoadLog, lane_names: [Name], events: [Event]) -> Bool {
+  @road == was.road and @lanes.size == was.lanes.size and every i, lane in was.lanes {
+    @lanes[i].events == if lane_names.has(lane.name) { lane.events + events } else { lane.events }
+  }
+}
+
+// A pass plows just if its blade was down, and salts just if it spread salt.
+spec fn events_of(pass: Pass) -> [Event] {
+  plowing = event_between(pass.at, :plow, pass.from_m, pass.to_m)
+  salting = event_between(pass.at, :salt, pass.from_m, pass.to_m)
+  (if pass.blade is :down { plowing } else { [] }) + (if pass.salt { salting } else { [] })
+}
+
 pub fn RoadLog.add_pass(edit self, pass: Pass) {
+  claim succeeds == fits(old @road, pass.lanes, pass.from_m, pass.to_m)
   claim if fails { identical(self, old self) }
-
-  // A pass plows nothing unless its blade was down, and then only its own lanes and stretch.
-  claim every i, lane in @lanes {
-    every event in lane.events[(old @lanes)[i].events.size..] {
-      pass.lanes.has(lane.name)
-        and event.span.from_m == min(pass.from_m, pass.to_m)
-        and event.span.to_m == max(pass.from_m, pass.to_m)
-        and (event.action is not :plow or pass.blade is :down)
-    }
-  }
-
-  // One with the blade down is noted on every lane that it names.
-  claim if succeeds and pass.blade is :down {
-    every lane in @lanes {
-      if pass.lanes.has(lane.name) {
-        lane.events.any(event => event.action is :plow and event.at == pass.at)
-      }
-    }
-  }
+  claim if succeeds { @has_gained(old self, pass.lanes, events_of(pass)) }
 
   span = @span_between(pass.from_m, pass.to_m)
   var events = List<Event>()
@@ -45,7 +60,15 @@ pub fn RoadLog.add_pass(edit self, pass: Pass) {
 }
 
 pub fn RoadLog.add_drift(edit self, drift: Drift) {
+  // A drift covers every lane, and reaches the road's end, unless it says otherwise.
+  spec names = drift.lanes else old @road.lanes
+  spec end = drift.to_m else old @road.length_m
+
+  claim succeeds == fits(old @road, names, drift.from_m, end)
   claim if fails { identical(self, old self) }
+  claim if succeeds {
+    @has_gained(old self, names, event_between(drift.at, :drift, drift.from_m, end))
+  }
 
   span = @span_between(drift.from_m, drift.to_m else @road.length_m)
   lane_names = copy (drift.lanes else @road.lanes)
