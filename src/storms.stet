@@ -41,9 +41,21 @@ pub fn RouteRecord.judge(self, storm: Period) -> StormStanding {
     }
   }
 
-  // A route that was late never gets credit for being on time.
-  claim if result.verdict is :met {
-    result.first_clear_at is some(at) and at <= storm.last + @target
+  // The target runs from the storm's end, and not before it has ended.
+  spec has_ended = storm.last <= @now
+  spec due = storm.last + @target
+  claim result.started_at == storm.first
+  claim result.ended_at == if has_ended { some(storm.last) } else { none }
+  claim result.due_at == if has_ended { some(due) } else { none }
+  claim result.may_resume == (has_ended and @now - storm.last <= @storm_gap)
+
+  // No two of these can hold at once, so they settle the verdict.
+  claim match result.verdict {
+    :snowing => not has_ended
+    :pending => has_ended and result.first_clear_at is none and @now <= due
+    :missed => has_ended and result.first_clear_at is none and @now > due
+    :met => result.first_clear_at is some(at) and at <= due
+    :met_late => result.first_clear_at is some(at) and at > due
   }
 
   if @now < storm.last {
