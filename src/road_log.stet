@@ -1,6 +1,7 @@
 // Keeps the passes and drifts that were reported on one road, and replays them.
 import ./conditions { NamedLane, RoadStanding, Setting }
-import ./lanes { Action, Event, Lane, Stretch }
+import ./history { may_precede, surface_from }
+import ./lanes { Action, Event, Lane, Stretch, Surface }
 import ./periods { Period }
 import ./plan { Road }
 import ./reports { Drift, Pass, Refusal }
@@ -101,14 +102,30 @@ pub fn RoadLog.assess(self, setting: Setting) -> Assessment {
   Assessment { standing: setting.assess_road(@road.name, replayed), waits }
 }
 
+spec fn shows(lane: Lane, events: [Event], at: Moment) -> Bool {
+  every meter in 0..lane.length { lane.surface_at(meter) == surface_from(events, meter, at) }
+}
+
 fn RoadLog.replay(self, log: LaneLog, setting: Setting, edit waits: List<Period>) -> Lane {
+  // Each meter ends up as its events say, however they arrived.
+  claim result.length == @road.length_m and shows(result, log.events, setting.now)
+
   var events = log.events.filter(event => event.at <= setting.now)
 
   // The span breaks ties, or the order of arrival would decide where the stretches are cut.
   events.sort_by(event => (event.at, Int(event.action), event.span.from_m, event.span.to_m))
 
   var lane = Lane.new(@road.length_m)
-  for event in events {
+  prove every meter in 0..lane.length {
+    surface_from(events[..0], meter, setting.now) == Surface {}
+  } by {
+    history.starts_untouched(meter, setting.now)
+  }
+
+  for i, event in events {
+    invariant lane.length == @road.length_m
+    invariant shows(lane, events[..i], setting.now)
+
     // Only a plow ends a wait, so the others are still going on at the end.
     if event.action is :plow
         and earliest_wait(setting, lane.stretches_in(event.span)) is some(since)
@@ -116,7 +133,21 @@ fn RoadLog.replay(self, log: LaneLog, setting: Setting, edit waits: List<Period>
       waits.push(Period { first: since, last: event.at - 1us })
     }
 
+    prove every done in events[..i] { may_precede(done, event) }
+    prove events[..i + 1] == events[..i] + [event]
+    prove event.at <= setting.now
     lane.apply(event)
+    prove every meter in 0..lane.length {
+      lane.surface_at(meter) == surface_from(events[..i + 1], meter, setting.now)
+    } by {
+      history.one_more_event(events[..i], event, meter, setting.now)
+    }
+  }
+
+  prove every meter in 0..lane.length {
+    surface_from(events, meter, setting.now) == surface_from(log.events, meter, setting.now)
+  } by {
+    history.same_events_same_surface(events, log.events, meter, setting.now)
   }
 
   if earliest_wait(setting, lane.stretches) is some(since) {
