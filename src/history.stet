@@ -74,7 +74,6 @@ pub proof fn same_events_same_surface(a: [Event], b: [Event], meter: Int, at: Mo
 
   plowed_at = last_time(a, :plow, meter, at)
   prove last_time(b, :plow, meter, at) == plowed_at
-  prove last_time(b, :salt, meter, at) == last_time(a, :salt, meter, at)
   prove first_drift(b, plowed_at, meter, at) == first_drift(a, plowed_at, meter, at)
 }
 
@@ -83,8 +82,10 @@ pub spec fn may_precede(a: Event, b: Event) -> Bool {
   a.at < b.at or (a.at == b.at and (a.action is :plow or b.action is not :plow))
 }
 
-pub proof fn starts_untouched(meter: Int, at: Moment) {
-  claim surface_from([], meter, at) == Surface {}
+// After its last event, a meter stays as it was left.
+pub proof fn stays_as_left(events: [Event], meter: Int, a: Moment, b: Moment) {
+  require every event in events { event.at <= a and event.at <= b }
+  claim surface_from(events, meter, a) == surface_from(events, meter, b)
 }
 
 // If the events are in order, then `Surface.after` gets there one event at a time.
@@ -97,8 +98,6 @@ pub proof fn one_more_event(done: [Event], next: Event, meter: Int, at: Moment) 
     == if next.span.has(meter) and next.at <= at { was.after(next) } else { was }
 
   all = done + [next]
-  prove all[done.size] == next
-  prove every event in done { all.has(event) }
   prove last_time(all, :plow, meter, at)
     == if did(next, :plow, meter, at) { some(next.at) } else { last_time(done, :plow, meter, at) }
   prove last_time(all, :salt, meter, at)

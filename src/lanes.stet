@@ -77,6 +77,10 @@ pub fn Lane.surface_at(self, meter: Meters) -> Surface {
 // Returns the stretches that have any part of the span.
 pub fn Lane.stretches_in(self, span: Span) -> [Stretch] {
   require span.to_m <= @length
+  claim every stretch in result { @stretches.has(stretch) and stretch.span.overlaps(span) }
+  claim every stretch in @stretches {
+    if stretch.span.overlaps(span) { result.has(stretch) }
+  }
 
   @stretches[@index_at(span.from_m)..@index_at(span.to_m - 1) + 1]
 }
@@ -90,30 +94,46 @@ fn Lane.index_at(self, meter: Meters) -> Int {
   @stretches.partition_point(stretch => stretch.span.to_m <= meter)
 }
 
+// An event changes every meter that it covers, and no other.
+pub spec fn Lane.follows(self, before: Lane, event: Event) -> Bool {
+  @length == before.length and every meter in 0..@length {
+    was = before.surface_at(meter)
+    @surface_at(meter) == if event.span.has(meter) { was.after(event) } else { was }
+  }
+}
+
 // Events have to be applied in time order.
 pub fn Lane.apply(edit self, event: Event) {
   require event.span.to_m <= @length
-  claim @length == old @length
-
-  // An event changes every meter that it covers, and no other.
-  claim every meter in 0..@length {
-    was = (old self).surface_at(meter)
-    @surface_at(meter) == if event.span.has(meter) { was.after(event) } else { was }
-  }
+  claim @follows(old self, event)
 
   first = @cut_at(event.span.from_m)
   end = @cut_at(event.span.to_m)
-  if event.action is :plow {
-    // A plow leaves the same surface everywhere, so joining its stretches keeps the list short.
-    @stretches[first] = Stretch {
-      span: event.span,
-      surface: @stretches[first].surface.after(event),
-    }
+  if event.action is :plow { @plow(first, end, event) } else { @cover(first, end, event) }
+}
 
-    @stretches.remove_range(first + 1, end)
-  } else {
-    for i in first..end { @stretches[i].surface = @stretches[i].surface.after(event) }
-  }
+// Whether the stretches from `first` up to `end` make up just this span.
+spec fn Lane.is_cut_to(self, first: Int, end: Int, span: Span) -> Bool {
+  0 <= first < end <= @stretches.size
+    and @stretches[first].span.from_m == span.from_m
+    and @stretches[end - 1].span.to_m == span.to_m
+}
+
+// A plow leaves the same surface everywhere, so joining its stretches keeps the list short.
+fn Lane.plow(edit self, first: Int, end: Int, event: Event) {
+  proved require @is_cut_to(first, end, event.span) and event.action is :plow
+  claim @follows(old self, event)
+
+  @stretches[first] = Stretch { span: event.span, surface: @stretches[first].surface.after(event) }
+  @stretches.remove_range(first + 1, end)
+}
+
+// Salt or a drift goes on top of what each stretch already has.
+fn Lane.cover(edit self, first: Int, end: Int, event: Event) {
+  proved require @is_cut_to(first, end, event.span)
+  claim @follows(old self, event)
+
+  for i in first..end { @stretches[i].surface = @stretches[i].surface.after(event) }
 }
 
 // Makes a stretch start at this meter, unless it's the lane's end, and returns its index.

@@ -1,9 +1,9 @@
 // Keeps the passes and drifts that were reported on one road, and replays them.
 import ./conditions { NamedLane, RoadStanding, Setting }
-import ./history { may_precede, surface_from }
-import ./lanes { Action, Event, Lane, Stretch, Surface }
+import ./lanes { Action, Event }
 import ./periods { Period }
 import ./plan { Road }
+import ./replay { Replay }
 import ./reports { Drift, Pass, Refusal }
 import ./units { Meters, Name, Span }
 
@@ -96,67 +96,12 @@ fn RoadLog.add_events(edit self, lane_names: [Name], events: [Event]) {
 pub data Assessment { standing: RoadStanding, waits: List<Period> }
 
 pub fn RoadLog.assess(self, setting: Setting) -> Assessment {
-  var waits = List<Period>()
-  replayed =
-    @lanes.map(log => NamedLane { name: log.name, lane: @replay(log, setting, edit waits) })
+  var replayed = List<NamedLane>(), waits = List<Period>()
+  for log in @lanes {
+    replay = Replay.of(log.events, @road.length_m, setting)
+    waits.extend(replay.waits)
+    replayed.push(NamedLane { name: log.name, lane: replay.lane })
+  }
+
   Assessment { standing: setting.assess_road(@road.name, replayed), waits }
-}
-
-spec fn shows(lane: Lane, events: [Event], at: Moment) -> Bool {
-  every meter in 0..lane.length { lane.surface_at(meter) == surface_from(events, meter, at) }
-}
-
-fn RoadLog.replay(self, log: LaneLog, setting: Setting, edit waits: List<Period>) -> Lane {
-  // Each meter ends up as its events say, however they arrived.
-  claim result.length == @road.length_m and shows(result, log.events, setting.now)
-
-  var events = log.events.filter(event => event.at <= setting.now)
-
-  // The span breaks ties, or the order of arrival would decide where the stretches are cut.
-  events.sort_by(event => (event.at, Int(event.action), event.span.from_m, event.span.to_m))
-
-  var lane = Lane.new(@road.length_m)
-  prove every meter in 0..lane.length {
-    surface_from(events[..0], meter, setting.now) == Surface {}
-  } by {
-    history.starts_untouched(meter, setting.now)
-  }
-
-  for i, event in events {
-    invariant lane.length == @road.length_m
-    invariant shows(lane, events[..i], setting.now)
-
-    // Only a plow ends a wait, so the others are still going on at the end.
-    if event.action is :plow
-        and earliest_wait(setting, lane.stretches_in(event.span)) is some(since)
-        and since < event.at {
-      waits.push(Period { first: since, last: event.at - 1us })
-    }
-
-    prove every done in events[..i] { may_precede(done, event) }
-    prove events[..i + 1] == events[..i] + [event]
-    prove event.at <= setting.now
-    lane.apply(event)
-    prove every meter in 0..lane.length {
-      lane.surface_at(meter) == surface_from(events[..i + 1], meter, setting.now)
-    } by {
-      history.one_more_event(events[..i], event, meter, setting.now)
-    }
-  }
-
-  prove every meter in 0..lane.length {
-    surface_from(events, meter, setting.now) == surface_from(log.events, meter, setting.now)
-  } by {
-    history.same_events_same_surface(events, log.events, meter, setting.now)
-  }
-
-  if earliest_wait(setting, lane.stretches) is some(since) {
-    waits.push(Period { first: since, last: setting.now })
-  }
-
-  lane
-}
-
-fn earliest_wait(setting: Setting, stretches: [Stretch]) -> Moment? {
-  stretches.filter_map(stretch => setting.waiting_since(stretch.surface)).min()
 }

@@ -14,3 +14,7 @@ pub type Meters = Int where it >= 0
 pub data Span { from_m: Meters, to_m: Meters } where from_m < to_m
 
 pub fn Span.has(self, meter: Int) -> Bool { @from_m <= meter < @to_m }
+
+pub spec fn Span.overlaps(self, other: Span) -> Bool {
+  @from_m < other.to_m and other.from_m < @to_m
+}
