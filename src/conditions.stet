@@ -2,7 +2,7 @@
 import ./lanes { Lane, Stretch, Surface }
 import ./plan { Class }
 import ./salt { SaltWear }
-import ./snow { Accumulation, TotalMillimeters, depth_of, millimeters_of }
+import ./snow { Accumulation, TotalMillimeters, depth_of, millimeters_of, rounds_down_to }
 import ./units { Meters }
 
 // All that a road's condition depends on, apart from what was done to its lanes.
@@ -35,6 +35,7 @@ fn earlier(a: Moment?, b: Moment?) -> Moment? {
 // Returns when the salt on a surface will be gone, or none if it has no salt that still works.
 fn Setting.salted_until(self, surface: Surface) -> Moment? {
   claim (result is not none) == (surface.salted_at is some(at) and @now < @salt.worn_at(at))
+  claim if result is some(until) { surface.salted_at is some(at) and until == @salt.worn_at(at) }
 
   worn_at = @salt.worn_at(try surface.salted_at)
   if @now < worn_at { worn_at } else { none }
@@ -50,7 +51,23 @@ pub data StretchStanding {
   waiting_since: Moment?,
 }
 
+pub spec fn StretchStanding.describes(self, setting: Setting, surface: Surface) -> Bool {
+  opaque
+
+  @plowed_at == surface.plowed_at
+    and @drifted_at == surface.drifted_at
+    and rounds_down_to(setting.snow.depth_since(surface.plowed_at, setting.now), @snow_mm)
+    and @salted_until == setting.salted_until(surface)
+    and every at: Moment {
+      (@waiting_since is some(since) and since <= at)
+        == needs_pass(setting, surface, min(at, setting.now))
+    }
+}
+
 fn Setting.assess_stretch(self, stretch: Stretch) -> StretchStanding {
+  claim result.from_m == stretch.span.from_m and result.to_m == stretch.span.to_m
+  claim result.describes(self, stretch.surface)
+
   Stretch { span, surface } = stretch
   StretchStanding {
     from_m: span.from_m,
@@ -79,19 +96,58 @@ pub spec fn lane_needs_pass(setting: Setting, lane: Lane, at: Moment) -> Bool {
   any stretch in lane.stretches { needs_pass(setting, stretch.surface, at) }
 }
 
-pub fn Setting.assess_lane(self, name: Str, lane: Lane) -> LaneStanding {
+pub spec fn LaneStanding.describes(self, setting: Setting, lane: Lane) -> Bool {
+  opaque
+
   // A lane is clear just when none of it needs a pass.
-  claim (result.condition is :clear) == not lane_needs_pass(self, lane, @now)
+  has_right_condition = (@condition is :clear) == not lane_needs_pass(setting, lane, setting.now)
 
   // It has been waiting since the first moment at which any of it did.
-  claim every at: Moment {
-    if at <= @now {
-      (result.waiting_since is some(since) and since <= at) == lane_needs_pass(self, lane, at)
-    }
+  has_right_wait = every at: Moment {
+    (@waiting_since is some(since) and since <= at)
+      == lane_needs_pass(setting, lane, min(at, setting.now))
   }
+
+  has_right_stretches = @stretches.size == lane.stretches.size and every i, shown in @stretches {
+    Stretch { span, surface } = lane.stretches[i]
+    shown.from_m == span.from_m and shown.to_m == span.to_m and shown.describes(setting, surface)
+  }
+
+  has_right_condition and has_right_wait and has_right_stretches
+}
+
+pub fn Setting.assess_lane(self, name: Str, lane: Lane) -> LaneStanding {
+  claim result.name == name and result.describes(self, lane)
+
+  // The rest sums up its stretches.
+  claim if result.condition is not :clear {
+    (result.condition is :drifted) == any each in result.stretches { each.drifted_at is not none }
+  }
+
+  claim every each in result.stretches { each.snow_mm <= result.snow_mm }
+  claim any each in result.stretches { each.snow_mm == result.snow_mm }
+  claim result.salted_m == result.stretches.sum(each => if each.salted_until is none {
+    0
+  } else {
+    each.to_m - each.from_m
+  })
 
   stretches = lane.stretches.map(stretch => @assess_stretch(stretch))
   waiting_since = stretches.filter_map(stretch => stretch.waiting_since).min()
+
+  // Each stretch has waited since it first needed a pass.
+  prove every at: Moment {
+    every i, each in stretches {
+      (each.waiting_since is some(since) and since <= at)
+        == needs_pass(self, lane.stretches[i].surface, min(at, @now))
+    }
+  }
+
+  // The earliest of the stretches' waits is the lane's.
+  prove every at: Moment {
+    (waiting_since is some(since) and since <= at) == lane_needs_pass(self, lane, min(at, @now))
+  }
+
   condition: Condition = if waiting_since is none {
     :clear
   } else if stretches.any(stretch => stretch.drifted_at is not none) {
@@ -113,6 +169,10 @@ pub data NamedLane { name: Text, lane: Lane }
 pub fn Setting.assess_road(self, name: Str, road_lanes: [NamedLane]) -> RoadStanding {
   // A road is clear just when no part of any lane needs a pass.
   claim result.is_clear == every each in road_lanes { not lane_needs_pass(self, each.lane, @now) }
+  claim result.name == name and result.lanes.size == road_lanes.size
+  claim every i, each in road_lanes {
+    result.lanes[i].name == each.name and result.lanes[i].describes(self, each.lane)
+  }
 
   standings = road_lanes.map(each => @assess_lane(each.name, each.lane))
   RoadStanding { name, is_clear: standings.all(lane => lane.condition is :clear), lanes: standings }

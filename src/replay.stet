@@ -1,7 +1,7 @@
 // Replays one lane's events in time order, and keeps the periods in which it was waiting.
 part proofs/replay
 
-import ./conditions { Setting, lane_needs_pass, needs_pass }
+import ./conditions { LaneStanding, Setting, StretchStanding, lane_needs_pass, needs_pass }
 import ./history { may_precede, surface_from }
 import ./lanes { Event, Lane, Stretch, Surface }
 import ./periods { Period, covers }
@@ -21,6 +21,45 @@ pub spec fn was_waiting(setting: Setting, events: [Event], length: Int, at: Mome
   opaque
 
   any meter in 0..length { needs_pass(setting, surface_from(events, meter, at), at) }
+}
+
+spec fn is_true_of_its_meters(stretch: StretchStanding, events: [Event], setting: Setting) -> Bool {
+  opaque
+
+  every meter in stretch.from_m..stretch.to_m {
+    stretch.describes(setting, surface_from(events, meter, setting.now))
+  }
+}
+
+// Whether a lane's standing is the one that its events call for.
+pub spec fn is_true_to(
+  standing: LaneStanding,
+  events: [Event],
+  length: Int,
+  setting: Setting,
+) -> Bool {
+  opaque
+
+  now = setting.now
+  has_right_condition =
+    (standing.condition is :clear) == not was_waiting(setting, events, length, now)
+
+  // Its wait runs from when the first of the meters that still need a pass got that way.
+  has_right_wait = every at: Moment {
+    (standing.waiting_since is some(since) and since <= at) == any meter in 0..length {
+      needs_pass(setting, surface_from(events, meter, now), min(at, now))
+    }
+  }
+
+  has_right_stretches = every stretch in standing.stretches {
+    is_true_of_its_meters(stretch, events, setting)
+  }
+
+  has_every_meter = every meter in 0..length {
+    any stretch in standing.stretches { stretch.from_m <= meter < stretch.to_m }
+  }
+
+  has_right_condition and has_right_wait and has_right_stretches and has_every_meter
 }
 
 pub fn Replay.of(reported: [Event], length: Length, setting: Setting) -> Replay {

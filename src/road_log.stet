@@ -1,9 +1,9 @@
 // Keeps the passes and drifts that were reported on one road, and replays them.
 import ./conditions { NamedLane, RoadStanding, Setting }
 import ./lanes { Action, Event }
-import ./periods { Period }
+import ./periods { Period, covers }
 import ./plan { Road }
-import ./replay { Replay }
+import ./replay { Replay, is_true_to, shows, was_waiting }
 import ./reports { Drift, Pass, Refusal }
 import ./units { Meters, Name, Span }
 
@@ -95,13 +95,58 @@ fn RoadLog.add_events(edit self, lane_names: [Name], events: [Event]) {
 // `waits` covers each moment so far at which the road wasn't clear. Its periods may overlap.
 pub data Assessment { standing: RoadStanding, waits: List<Period> }
 
+// Whether no meter of any lane needed a pass at this moment, by the events up to then.
+pub spec fn RoadLog.was_clear(self, setting: Setting, at: Moment) -> Bool {
+  every log in @lanes { not was_waiting(setting, log.events, @road.length_m, at) }
+}
+
 pub fn RoadLog.assess(self, setting: Setting) -> Assessment {
-  var replayed = List<NamedLane>(), waits = List<Period>()
-  for log in @lanes {
-    replay = Replay.of(log.events, @road.length_m, setting)
-    waits.extend(replay.waits)
-    replayed.push(NamedLane { name: log.name, lane: replay.lane })
+  // Every lane stands as its events say, and the road is clear just if they all are.
+  claim result.standing.name == @road.name and result.standing.lanes.size == @lanes.size
+  claim every i, lane in result.standing.lanes {
+    lane.name == @lanes[i].name and is_true_to(lane, @lanes[i].events, @road.length_m, setting)
   }
 
-  Assessment { standing: setting.assess_road(@road.name, replayed), waits }
+  claim result.standing.is_clear == @was_clear(setting, setting.now)
+
+  // The waits are just the moments so far at which it wasn't.
+  claim every at: Moment {
+    covers(result.waits, at) == (at <= setting.now and not @was_clear(setting, at))
+  }
+
+  var replayed = List<NamedLane>(), waits = List<Period>()
+  for done, log in @lanes {
+    invariant replayed.size == done and every i, each in replayed {
+      each.name == @lanes[i].name
+        and each.lane.length == @road.length_m
+        and shows(each.lane, @lanes[i].events, setting.now)
+    }
+
+    invariant every at: Moment {
+      covers(waits, at)
+        == (at <= setting.now
+          and any each in @lanes[..done] { was_waiting(setting, each.events, @road.length_m, at) })
+    }
+
+    Replay { lane, waits: lane_waits } = Replay.of(log.events, @road.length_m, setting)
+    waits.extend(lane_waits)
+
+    replayed.push(NamedLane { name: log.name, lane })
+  }
+
+  standing = setting.assess_road(@road.name, replayed)
+  prove every i, log in @lanes {
+    is_true_to(standing.lanes[i], log.events, @road.length_m, setting)
+  } by {
+    replay.stands_as_shown(standing.lanes[i], replayed[i].lane, log.events, setting)
+  }
+
+  prove every i, log in @lanes {
+    conditions.lane_needs_pass(setting, replayed[i].lane, setting.now)
+      == was_waiting(setting, log.events, @road.length_m, setting.now)
+  } by {
+    replay.waits_as_shown(replayed[i].lane, log.events, setting, setting.now)
+  }
+
+  Assessment { standing, waits }
 }

@@ -12,6 +12,12 @@ pub fn depth_of(amount: Millimeters) -> Depth { amount.units * depth_per_hundred
 // A sum of snowfalls, which may be more than any one of them can be.
 pub type TotalMillimeters = Decimal(2)
 
+pub spec fn rounds_down_to(depth: Int, shown: TotalMillimeters) -> Bool {
+  if depth >= 0 {
+    0 <= depth - shown.units * depth_per_hundredth_mm < depth_per_hundredth_mm
+  }
+}
+
 // Rounds down, so that a lane which is still clear never shows its plowing depth.
 pub fn millimeters_of(depth: Depth) -> TotalMillimeters {
   TotalMillimeters.units(Int(depth / depth_per_hundredth_mm))

@@ -158,3 +158,36 @@ proof fn only_a_plow_ends_a_wait(
   by_the_meter(after, 0, after.length, setting, at)
   by_the_meter(before, event.span.from_m, event.span.to_m, setting, at)
 }
+
+pub proof fn stands_as_shown(
+  standing: LaneStanding,
+  lane: Lane,
+  events: [Event],
+  setting: Setting,
+) {
+  require shows(lane, events, setting.now), standing.describes(setting, lane)
+  claim is_true_to(standing, events, lane.length, setting)
+
+  waits_as_shown(lane, events, setting, setting.now)
+  prove every at: Moment {
+    lane_needs_pass(setting, lane, at) == any meter in 0..lane.length {
+      needs_pass(setting, surface_from(events, meter, setting.now), at)
+    }
+  } by {
+    by_the_meter(lane, 0, lane.length, setting, at)
+  }
+
+  prove every i, shown in standing.stretches { is_true_of_its_meters(shown, events, setting) } by {
+    Stretch { span, surface } = lane.stretches[i]
+    prove span.to_m <= lane.length
+    prove every meter in shown.from_m..shown.to_m {
+      surface_from(events, meter, setting.now) == surface
+    }
+  }
+
+  prove every meter in 0..lane.length {
+    any shown in standing.stretches { shown.from_m <= meter < shown.to_m }
+  } by {
+    prove any stretch in lane.stretches { stretch.span.has(meter) }
+  }
+}
