@@ -29,6 +29,11 @@ pub data Fall { from: Moment, to: Moment, amount: Millimeters } where from < to
 fn Fall.fallen_by(self, at: Moment) -> Depth {
   claim 0 <= result <= depth_of(@amount)
 
+  // It's the same share of the snow as of the period, rounded down.
+  spec period = (@to - @from).micros()
+  spec passed = (min(max(at, @from), @to) - @from).micros()
+  claim result * period <= depth_of(@amount) * passed < (result + 1) * period
+
   if at <= @from { return 0 }
   if at >= @to { return depth_of(@amount) }
   depth_of(@amount) * (at - @from).micros() / (@to - @from).micros()
@@ -60,8 +65,11 @@ pub type Accumulation { steps: List<Step> = [] }
 
 pub fn Accumulation.new() -> Accumulation { Accumulation {} }
 
+pub spec fn Accumulation.falls(self) -> [Fall] { @steps.map(step => step.fall) }
+
 pub fn Accumulation.add(edit self, fall: Fall) {
   require @steps.is_empty() or @steps[@steps.size - 1].fall.to <= fall.from
+  claim @falls() == (old self).falls() + [fall]
 
   total_before = @total()
   @steps.push(Step { fall, total_before, total_after: total_before + depth_of(fall.amount) })
@@ -80,6 +88,11 @@ fn Accumulation.total_by(self, at: Moment) -> Depth {
 
 // Returns the snow at `now` on a surface that was last plowed at `plowed_at`, if ever.
 pub fn Accumulation.depth_since(self, plowed_at: Moment?, now: Moment) -> Depth {
+  // It's all that has fallen, less what had fallen by the pass.
+  claim result
+    == @falls().sum(fall => fall.fallen_by(now))
+      - if plowed_at is some(at) { @falls().sum(fall => fall.fallen_by(at)) } else { 0 }
+
   @total_by(now) - @removed_by(plowed_at)
 }
 
