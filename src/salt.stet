@@ -6,18 +6,37 @@ pub data Reading { at: Moment, celsius: Celsius }
 
 // Salt does nothing when it's colder than every row of the table.
 fn lifetime_at(rows: [SaltLifetime], celsius: Celsius) -> Duration {
+  claim if every row in rows { celsius < row.at_least_c } {
+    result == 0s
+  } else {
+    any row in rows {
+      row.at_least_c <= celsius
+        and result == row.minutes * 1m
+        and every other in rows { not (row.at_least_c < other.at_least_c <= celsius) }
+    }
+  }
+
   reached = rows.filter(row => row.at_least_c <= celsius)
   warmest = reached.max_by(row => row.at_least_c) else return 0s
   warmest.minutes * 1m
 }
 
-data Change { at: Moment, lifetime: Duration }
+type Lifetime = Duration where it >= 0s
+
+data Change { at: Moment, lifetime: Lifetime }
 
 // How long fresh salt would last in one zone: `initial` at first, and then as each change says.
-pub type SaltWear { initial: Duration, changes: List<Change> }
+pub type SaltWear { initial: Lifetime, changes: List<Change> }
+  claim every i in 0..@changes.size {
+    every j in i..@changes.size { @changes[i].at <= @changes[j].at }
+  }
 
-// The readings have to be in time order. Before the first, the table's shortest lifetime applies.
+// Before the first reading, the table's shortest lifetime applies.
 pub fn SaltWear.new(rows: [SaltLifetime], readings: [Reading]) -> SaltWear {
+  proved require every i in 0..readings.size {
+    every j in i..readings.size { readings[i].at <= readings[j].at }
+  }
+
   var changes = readings.map(reading => {
     Change { at: reading.at, lifetime: lifetime_at(rows, reading.celsius) }
   })
@@ -29,10 +48,24 @@ pub fn SaltWear.new(rows: [SaltLifetime], readings: [Reading]) -> SaltWear {
 // Returns when salt is gone, supposing that the last reading holds. When the lifetime changes, the
 // salt keeps its share: half of four hours becomes half of two.
 pub fn SaltWear.worn_at(self, spread_at: Moment) -> Moment {
+  claim never panics
+  claim result >= spread_at
+
+  // No thaw brings salt back once it has been too cold to work.
+  claim every change in @changes {
+    if change.at > spread_at and change.lifetime == 0s { result <= change.at }
+  }
+
   passed = @changes.partition_point(change => change.at <= spread_at)
   var lifetime = @changes[..passed].last()?.lifetime else @initial
   var worn_at = spread_at + lifetime
-  for change in @changes[passed..] {
+  for done, change in @changes[passed..] {
+    invariant worn_at >= spread_at
+    invariant every i in passed + done..@changes.size { worn_at - @changes[i].at <= lifetime }
+    invariant every i in passed..passed + done {
+      if @changes[i].lifetime == 0s { worn_at <= @changes[i].at }
+    }
+
     if change.at >= worn_at { break }
     left = (worn_at - change.at).micros()
         .mul_div(change.lifetime.micros(), lifetime.micros(), :down)

@@ -81,5 +81,9 @@ pub fn Weather.add_reading(edit self, reading: Reading) {
 }
 
 pub fn Weather.readings_until(self, now: Moment) -> List<Reading> {
+  claim every i in 0..result.size {
+    every j in i..result.size { result[i].at <= result[j].at }
+  }
+
   @temperatures.iter().at_most(now).map((at, celsius) => Reading { at, celsius })
 }
