@@ -1,11 +1,13 @@
 // The library's entry point. Make a County from a plan, give it reports in any order, and ask for
 // its standing at any moment.
+part county_rules
+
 import json { Json }
 import ./conditions { RoadStanding, Setting }
 import ./escalation { OverdueLane, overdue_lanes }
 import ./periods { Timeline }
 import ./plan { Network, Plan, Route }
-import ./reports { Refusal, Report }
+import ./reports { Refusal, Report, Snowfall, Temperature }
 import ./road_log { Assessment, RoadLog }
 import ./roster { Roster }
 import ./salt { Reading, SaltWear }
@@ -18,8 +20,17 @@ pub type County { ground: Ground, rosters: Map<Text, Roster> }
 // All that the waits are worked out from. It leaves out who has each route, so that a handover
 // can't change them.
 type Ground { network: Network, zones: Map<Text, Weather>, roads: Map<Text, RoadLog> }
+  // Each of the plan's roads has its own log, and there are no others.
+  claim every name, log in @roads { @network.roads.get(name) == log.road }
+  claim every name, _ in @network.roads { @roads.has(name) }
 
 pub fn County.new(plan: Plan) -> County {
+  claim if succeeds {
+    every road in plan.roads {
+      result.ground.roads.get(road.name) is some(log) and log.road == road and log.is_empty()
+    }
+  }
+
   network = Network.new(plan)
   zones = Map<Text, Weather>.of(plan.zones, zone => (zone, Weather.new()))
   roads = Map<Text, RoadLog>.of(plan.roads, road => (road.name, RoadLog.new(road)))
@@ -28,6 +39,10 @@ pub fn County.new(plan: Plan) -> County {
 }
 
 pub fn County.record(edit self, report: Report) {
+  // A report is accepted just if it fits, and is then noted in its own place and no other.
+  claim succeeds == (old self).accepts(report)
+  claim if succeeds { @ground.has_gained(old @ground, report) }
+
   // A report that's refused changes nothing.
   claim if fails { identical(self, old self) }
 

@@ -63,8 +63,19 @@ pub type Network {
   pub readonly roads: Map<Text, Road>,
   pub readonly storm_gap: Duration,
 }
+  claim every name, route in @routes { route.name == name }
+  claim every name, road in @roads { road.name == name }
 
 pub fn Network.new(plan: Plan) -> Network {
+  // Nothing in the plan is lost, or hidden by something else of the same name.
+  claim if succeeds {
+    (every class in plan.classes { result.classes.get(class.name) == class })
+      and (every route in plan.routes { result.routes.get(route.name) == route })
+      and (every road in plan.roads { result.roads.get(road.name) == road })
+      and result.salt_lifetimes == plan.salt_lifetimes
+      and result.storm_gap == plan.storm_gap_minutes * 1m
+  }
+
   check_unique("class", plan.classes.map(class => class.name))
   check_unique("salt temperature", plan.salt_lifetimes.map(row => row.at_least_c.text()))
   check_unique("zone", plan.zones)
@@ -104,8 +115,17 @@ fn check_unique(kind: Str, names: [Text]) {
 }
 
 fn first_repeat(names: [Text]) -> Text? {
+  claim (result is none) == every j in 0..names.size {
+    every i in 0..j { names[i] != names[j] }
+  }
+
   var seen = Set<Text>()
-  for name in names {
+  for done, name in names {
+    invariant every other: Text { seen.has(other) == names[..done].has(other) }
+    invariant every j in 0..done {
+      every i in 0..j { names[i] != names[j] }
+    }
+
     if seen.has(name) { return name }
     seen.add(name)
   }

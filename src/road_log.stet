@@ -14,8 +14,12 @@ pub type RoadLog { pub readonly road: Road, lanes: List<LaneLog> }
   // Each of the road's lanes has a log, so that none can be left out of its standing.
   claim @lanes.size == @road.lanes.size and every i, lane in @lanes { lane.name == @road.lanes[i] }
 
+pub spec fn RoadLog.is_empty(self) -> Bool {
+  every lane in @lanes { lane.events.is_empty() }
+}
+
 pub fn RoadLog.new(road: Road) -> RoadLog {
-  claim result.road == road and every lane in result.lanes { lane.events.is_empty() }
+  claim result.road == road and result.is_empty()
 
   RoadLog { road, lanes: road.lanes.map(name => LaneLog { name }) }
 }
@@ -48,10 +52,17 @@ spec fn events_of(pass: Pass) -> [Event] {
   (if pass.blade is :down { plowing } else { [] }) + (if pass.salt { salting } else { [] })
 }
 
+pub spec fn RoadLog.fits_pass(self, pass: Pass) -> Bool {
+  fits(@road, pass.lanes, pass.from_m, pass.to_m)
+}
+
+pub spec fn RoadLog.has_gained_pass(self, was: RoadLog, pass: Pass) -> Bool {
+  @has_gained(was, pass.lanes, events_of(pass))
+}
+
 pub fn RoadLog.add_pass(edit self, pass: Pass) {
-  claim succeeds == fits(old @road, pass.lanes, pass.from_m, pass.to_m)
-  claim if fails { identical(self, old self) }
-  claim if succeeds { @has_gained(old self, pass.lanes, events_of(pass)) }
+  claim succeeds == (old self).fits_pass(pass)
+  claim if succeeds { @has_gained_pass(old self, pass) } else { identical(self, old self) }
 
   span = @span_between(pass.from_m, pass.to_m)
   var events = List<Event>()
@@ -60,16 +71,19 @@ pub fn RoadLog.add_pass(edit self, pass: Pass) {
   @add_events(pass.lanes, events)
 }
 
-pub fn RoadLog.add_drift(edit self, drift: Drift) {
-  // A drift covers every lane, and reaches the road's end, unless it says otherwise.
-  spec names = drift.lanes else old @road.lanes
-  spec end = drift.to_m else old @road.length_m
+// A drift covers every lane, and reaches the road's end, unless it says otherwise.
+pub spec fn RoadLog.fits_drift(self, drift: Drift) -> Bool {
+  fits(@road, drift.lanes else @road.lanes, drift.from_m, drift.to_m else @road.length_m)
+}
 
-  claim succeeds == fits(old @road, names, drift.from_m, end)
-  claim if fails { identical(self, old self) }
-  claim if succeeds {
-    @has_gained(old self, names, event_between(drift.at, :drift, drift.from_m, end))
-  }
+pub spec fn RoadLog.has_gained_drift(self, was: RoadLog, drift: Drift) -> Bool {
+  drifting = event_between(drift.at, :drift, drift.from_m, drift.to_m else @road.length_m)
+  @has_gained(was, drift.lanes else @road.lanes, drifting)
+}
+
+pub fn RoadLog.add_drift(edit self, drift: Drift) {
+  claim succeeds == (old self).fits_drift(drift)
+  claim if succeeds { @has_gained_drift(old self, drift) } else { identical(self, old self) }
 
   span = @span_between(drift.from_m, drift.to_m else @road.length_m)
   lane_names = copy (drift.lanes else @road.lanes)

@@ -3,10 +3,18 @@ import sorted { SortedMap }
 import ./reports { Refusal }
 
 pub type Roster { trucks_by_start: SortedMap<Moment, Text> }
+  claim @trucks_by_start.is_valid()
 
 pub fn Roster.new() -> Roster { Roster { trucks_by_start: SortedMap.new() } }
 
+// A route can't go to two trucks at the same moment.
+pub spec fn Roster.has_room_for(self, truck: Str, at: Moment) -> Bool {
+  if @trucks_by_start.get(at) is some(other) { other == truck }
+}
+
 pub fn Roster.hand_to(edit self, truck: Str, at: Moment) {
+  claim succeeds == (old self).has_room_for(truck, at)
+
   if @trucks_by_start.get(at) is some(other) and other != truck {
     fail Refusal.conflicting_handover(other)
   }
