@@ -3,10 +3,10 @@
 part county_rules
 
 import json { Json }
-import ./conditions { RoadStanding, Setting }
-import ./escalation { OverdueLane, overdue_lanes }
+import ./conditions { LaneStanding, RoadStanding, Setting }
+import ./escalation { OverdueLane, has_waited_over, overdue_lanes }
 import ./periods { Timeline }
-import ./plan { Network, Plan, Route }
+import ./plan { Network, Plan, Road, Route }
 import ./reports { Refusal, Report, Snowfall, Temperature }
 import ./road_log { Assessment, RoadLog }
 import ./roster { Roster }
@@ -87,6 +87,15 @@ pub Standing is Json
 
 // Nothing that happened after `now` counts, so this can also say how things stood in the past.
 pub fn County.standing(self, now: Moment) -> Standing {
+  // Every road stands as its own reports, class and weather say.
+  claim result.at == now and result.roads.size == @ground.roads.size
+  claim every i, entry in @ground.roads.entry_list() {
+    @ground.setting_for(entry.value.road, now) is some(setting)
+      and entry.value.stands_as(result.roads[i], setting)
+  }
+
+  claim @ground.lists_just_the_overdue(result.overdue, result.roads, now)
+
   // The waits depend on the ground alone.
   claim result.roads == @ground.assess_roads(now).map(road => road.standing)
   claim result.overdue == @ground.list_overdue(result.roads, now)
@@ -107,10 +116,16 @@ pub fn County.standing(self, now: Moment) -> Standing {
 }
 
 fn Ground.list_overdue(self, standings: [RoadStanding], now: Moment) -> List<OverdueLane> {
-  overdue = standings.flat_map(standing => {
+  claim @lists_just_the_overdue(result, standings, now)
+  claim every i in 1..result.size { result[i - 1].due_at <= result[i].due_at }
+
+  var overdue = List<OverdueLane>()
+  for done, standing in standings {
+    invariant @lists_just_the_overdue(overdue, standings[..done], now)
+
     road = @network.road_named(standing.name)
-    overdue_lanes(road, @network.class_of(road), standing.lanes, now)
-  })
+    overdue.append(overdue_lanes(road, @network.class_of(road), standing.lanes, now))
+  }
 
   overdue.sorted_by(lane => lane.due_at)
 }
@@ -140,11 +155,26 @@ fn Ground.judge_storms(
 // What a zone's weather does to its roads.
 data Effects { snow: Accumulation, salt: SaltWear }
 
+fn Ground.effects_in(self, zone: Str, now: Moment) -> Effects? {
+  claim (result is not none) == @zones.has(zone)
+  claim if result is some(effects) and @zones.get(zone) is some(weather) {
+    effects.snow.falls() == weather.noted_falls()
+  }
+
+  weather = try @zones.get(zone)
+  salt = SaltWear.new(@network.salt_lifetimes, weather.readings_until(now))
+  Effects { snow: weather.snow(), salt }
+}
+
 fn Ground.assess_roads(self, now: Moment) -> List<Assessment> {
+  claim result.size == @roads.size
+  claim every i, entry in @roads.entry_list() { @is_assessed_as(entry.value, result[i], now) }
+
   var effects_by_zone = Map<Text, Effects>()
-  for name, weather in @zones {
-    salt = SaltWear.new(@network.salt_lifetimes, weather.readings_until(now))
-    effects_by_zone[name] = Effects { snow: weather.snow(), salt }
+  for name, _ in @zones {
+    invariant every zone, effects in effects_by_zone { @effects_in(zone, now) == effects }
+
+    effects_by_zone[name] = @effects_in(name, now) else panic("the name came from these zones")
   }
 
   @roads.map((_, log) => {

@@ -44,3 +44,60 @@ spec fn road_has_gained(name: Str, before: RoadLog, after: RoadLog, report: Repo
     else => identical(after, before)
   }
 }
+
+// A road's own class, and its own zone's weather.
+spec fn Ground.setting_for(self, road: Road, now: Moment) -> Setting? {
+  class = try @network.classes.get(road.class)
+  effects = try @effects_in(road.zone, now)
+  Setting { class, snow: effects.snow, salt: effects.salt, now }
+}
+
+spec fn Ground.is_assessed_as(self, log: RoadLog, assessment: Assessment, now: Moment) -> Bool {
+  @setting_for(log.road, now) is some(setting)
+    and log.stands_as(assessment.standing, setting)
+    and log.has_waited(assessment.waits, setting)
+}
+
+spec fn Ground.lists_just_the_overdue(
+  self,
+  list: [OverdueLane],
+  roads: [RoadStanding],
+  now: Moment,
+) -> Bool {
+  has_them_all = every road in roads {
+    every lane in road.lanes {
+      if @is_overdue(road.name, lane, now) {
+        any listed in list { @is_entry_for(listed, road.name, lane, now) }
+      }
+    }
+  }
+
+  has_no_others = every listed in list {
+    any road in roads {
+      any lane in road.lanes {
+        @is_overdue(road.name, lane, now) and @is_entry_for(listed, road.name, lane, now)
+      }
+    }
+  }
+
+  count = roads.sum(road => road.lanes.count(lane => @is_overdue(road.name, lane, now)))
+  has_them_all and has_no_others and list.size == count
+}
+
+spec fn Ground.is_overdue(self, road_name: Str, lane: LaneStanding, now: Moment) -> Bool {
+  @network.roads.get(road_name) is some(road)
+    and @network.classes.get(road.class) is some(class)
+    and has_waited_over(lane, class.max_wait_minutes, now)
+}
+
+spec fn Ground.is_entry_for(
+  self,
+  listed: OverdueLane,
+  road_name: Str,
+  lane: LaneStanding,
+  now: Moment,
+) -> Bool {
+  @network.roads.get(road_name) is some(road)
+    and @network.classes.get(road.class) is some(class)
+    and listed.describes(road, class, lane, now)
+}

@@ -114,19 +114,26 @@ pub spec fn RoadLog.was_clear(self, setting: Setting, at: Moment) -> Bool {
   every log in @lanes { not was_waiting(setting, log.events, @road.length_m, at) }
 }
 
+// Whether every lane stands as its events say, and the road is clear just if they all are.
+pub spec fn RoadLog.stands_as(self, standing: RoadStanding, setting: Setting) -> Bool {
+  standing.name == @road.name
+    and standing.is_clear == @was_clear(setting, setting.now)
+    and standing.lanes.size == @lanes.size
+    and every i, lane in standing.lanes {
+      lane.name == @lanes[i].name and is_true_to(lane, @lanes[i].events, @road.length_m, setting)
+    }
+}
+
+// Whether these cover just the moments so far at which the road wasn't clear.
+pub spec fn RoadLog.has_waited(self, waits: [Period], setting: Setting) -> Bool {
+  every at: Moment {
+    covers(waits, at) == (at <= setting.now and not @was_clear(setting, at))
+  }
+}
+
 pub fn RoadLog.assess(self, setting: Setting) -> Assessment {
-  // Every lane stands as its events say, and the road is clear just if they all are.
-  claim result.standing.name == @road.name and result.standing.lanes.size == @lanes.size
-  claim every i, lane in result.standing.lanes {
-    lane.name == @lanes[i].name and is_true_to(lane, @lanes[i].events, @road.length_m, setting)
-  }
-
-  claim result.standing.is_clear == @was_clear(setting, setting.now)
-
-  // The waits are just the moments so far at which it wasn't.
-  claim every at: Moment {
-    covers(result.waits, at) == (at <= setting.now and not @was_clear(setting, at))
-  }
+  claim @stands_as(result.standing, setting)
+  claim @has_waited(result.waits, setting)
 
   var replayed = List<NamedLane>(), waits = List<Period>()
   for done, log in @lanes {
