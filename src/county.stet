@@ -5,7 +5,7 @@ part county_rules
 import json { Json }
 import ./conditions { LaneStanding, RoadStanding, Setting }
 import ./escalation { OverdueLane, has_waited_over, overdue_lanes }
-import ./periods { Timeline }
+import ./periods { Timeline, covers }
 import ./plan { Network, Plan, Road, Route }
 import ./reports { Refusal, Report, Snowfall, Temperature }
 import ./road_log { Assessment, RoadLog }
@@ -96,6 +96,9 @@ pub fn County.standing(self, now: Moment) -> Standing {
 
   claim @ground.lists_just_the_overdue(result.overdue, result.roads, now)
 
+  // After each storm that was found, a route is first clear when all its roads first were.
+  claim @ground.judges_every_route(result.routes, now)
+
   // The waits depend on the ground alone.
   claim result.roads == @ground.assess_roads(now).map(road => road.standing)
   claim result.overdue == @ground.list_overdue(result.roads, now)
@@ -105,14 +108,37 @@ pub fn County.standing(self, now: Moment) -> Standing {
   roads = assessments.map(road => road.standing)
   overdue = @ground.list_overdue(roads, now)
   needing_supervisor = overdue.filter(lane => lane.needs_supervisor)
-  by_route = assessments.group_by(road => @ground.network.road_named(road.standing.name).route)
-  routes = @ground.network.routes.map((name, route) => {
+  routes = @judge_routes(assessments, now)
+  Standing { at: now, overdue, needing_supervisor, routes, roads }
+}
+
+fn County.judge_routes(self, assessments: [Assessment], now: Moment) -> List<RouteStanding> {
+  proved require @ground.assesses_every_road(assessments, now)
+  claim @ground.judges_every_route(result, now)
+
+  by_route = @ground.group_by_route(assessments)
+  @ground.network.routes.map((name, route) => {
     roster = @rosters.get(name) else panic("County.new made a roster for each route")
-    storms = @ground.judge_storms(route, by_route.get(name) else [], now)
+    roads = by_route.get(name) else []
+    proof gathers_the_waits(@ground, assessments, roads, route, now)
+    storms = @ground.judge_storms(route, roads, now)
     RouteStanding { name, truck: roster.truck_at(now), storms }
   })
+}
 
-  Standing { at: now, overdue, needing_supervisor, routes, roads }
+fn Ground.group_by_route(self, roads: [Assessment]) -> Map<Text, List<Assessment>> {
+  claim every route: Text { @has_just_the_route(result.get(route) else [], roads, route) }
+
+  var by_route = Map<Text, List<Assessment>>()
+  for done, road in roads {
+    invariant every route: Text {
+      @has_just_the_route(by_route.get(route) else [], roads[..done], route)
+    }
+
+    by_route.get_or_insert(@network.road_named(road.standing.name).route, []).push(road)
+  }
+
+  by_route
 }
 
 fn Ground.list_overdue(self, standings: [RoadStanding], now: Moment) -> List<OverdueLane> {
@@ -136,6 +162,9 @@ fn Ground.judge_storms(
   roads: [Assessment],
   now: Moment,
 ) -> List<StormStanding> {
+  proved require @has_route_waits(route, roads, now)
+  claim every storm in result { @has_right_times(route, storm, now) }
+
   zone_names = Set<Text>.of(roads.map(road => @network.road_named(road.standing.name).zone))
   falls = zone_names.keys().flat_map(name => {
     weather = @zones.get(name) else panic("Network.new checked each road's zone")
@@ -147,6 +176,10 @@ fn Ground.judge_storms(
     storm_gap: @network.storm_gap,
     waits: Timeline.new(roads.flat_map(road => road.waits)),
     now,
+  }
+
+  prove every at: Moment {
+    covers(record.waits.periods, at) == any road in roads { covers(road.waits, at) }
   }
 
   find_storms(falls, @network.storm_gap, now).periods.map(storm => record.judge(storm))
@@ -167,8 +200,7 @@ fn Ground.effects_in(self, zone: Str, now: Moment) -> Effects? {
 }
 
 fn Ground.assess_roads(self, now: Moment) -> List<Assessment> {
-  claim result.size == @roads.size
-  claim every i, entry in @roads.entry_list() { @is_assessed_as(entry.value, result[i], now) }
+  claim @assesses_every_road(result, now)
 
   var effects_by_zone = Map<Text, Effects>()
   for name, _ in @zones {

@@ -52,10 +52,12 @@ spec fn Ground.setting_for(self, road: Road, now: Moment) -> Setting? {
   Setting { class, snow: effects.snow, salt: effects.salt, now }
 }
 
-spec fn Ground.is_assessed_as(self, log: RoadLog, assessment: Assessment, now: Moment) -> Bool {
-  @setting_for(log.road, now) is some(setting)
-    and log.stands_as(assessment.standing, setting)
-    and log.has_waited(assessment.waits, setting)
+spec fn Ground.assesses_every_road(self, assessments: [Assessment], now: Moment) -> Bool {
+  assessments.size == @roads.size and every i, entry in @roads.entry_list() {
+    @setting_for(entry.value.road, now) is some(setting)
+      and entry.value.stands_as(assessments[i].standing, setting)
+      and entry.value.has_waited(assessments[i].waits, setting)
+  }
 }
 
 spec fn Ground.lists_just_the_overdue(
@@ -100,4 +102,83 @@ spec fn Ground.is_entry_for(
   @network.roads.get(road_name) is some(road)
     and @network.classes.get(road.class) is some(class)
     and listed.describes(road, class, lane, now)
+}
+
+// Whether every road on a route was clear at this moment.
+spec fn Ground.was_clear(self, route: Route, at: Moment, now: Moment) -> Bool {
+  opaque
+
+  every _, log in @roads {
+    if log.road.route == route.name {
+      @setting_for(log.road, now) is some(setting) and log.was_clear(setting, at)
+    }
+  }
+}
+
+// Whether a route is due by its own target, and first clear when all its roads first were.
+spec fn Ground.has_right_times(self, route: Route, storm: StormStanding, now: Moment) -> Bool {
+  opaque
+
+  ended_at = storm.ended_at else return storm.first_clear_at is none
+  was_clear_then = if storm.first_clear_at is some(first) {
+    ended_at <= first <= now and @was_clear(route, first, now)
+  } else {
+    true
+  }
+
+  is_the_first = every at: Moment {
+    if ended_at <= at <= now and @was_clear(route, at, now) {
+      storm.first_clear_at is some(first) and first <= at
+    }
+  }
+
+  storm.due_at == ended_at + route.after_storm_minutes * 1m and was_clear_then and is_the_first
+}
+
+spec fn Ground.judges_every_route(self, routes: [RouteStanding], now: Moment) -> Bool {
+  routes.size == @network.routes.size and every i, entry in @network.routes.entry_list() {
+    routes[i].name == entry.key
+      and every storm in routes[i].storms { @has_right_times(entry.value, storm, now) }
+  }
+}
+
+spec fn Ground.has_route_waits(self, route: Route, roads: [Assessment], now: Moment) -> Bool {
+  every at: Moment {
+    if at <= now {
+      @was_clear(route, at, now) == not any road in roads { covers(road.waits, at) }
+    }
+  }
+}
+
+spec fn Ground.is_on(self, route: Str, assessment: Assessment) -> Bool {
+  @network.roads.get(assessment.standing.name) is some(road) and road.route == route
+}
+
+spec fn Ground.has_just_the_route(
+  self,
+  group: [Assessment],
+  all: [Assessment],
+  route: Str,
+) -> Bool {
+  identical(group, all.filter(road => @is_on(route, road)))
+}
+
+proof fn gathers_the_waits(
+  ground: Ground,
+  all: [Assessment],
+  group: [Assessment],
+  route: Route,
+  now: Moment,
+) {
+  require ground.assesses_every_road(all, now), ground.has_just_the_route(group, all, route.name)
+  claim ground.has_route_waits(route, group, now)
+
+  prove every i, entry in ground.roads.entry_list() {
+    ground.is_on(route.name, all[i]) == (entry.value.road.route == route.name)
+  }
+
+  prove every at: Moment {
+    (any road in group { covers(road.waits, at) })
+      == any road in all { ground.is_on(route.name, road) and covers(road.waits, at) }
+  }
 }
