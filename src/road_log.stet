@@ -1,5 +1,8 @@
 // Keeps the passes and drifts that were reported on one road, and replays them.
+part road_rules
+
 import ./conditions { NamedLane, RoadStanding, Setting }
+import ./history { surface_from }
 import ./lanes { Action, Event }
 import ./periods { Period, covers }
 import ./plan { Road }

@@ -1,0 +1,111 @@
+// What must never happen to a road, in a dispatcher's terms. These check the terms that the other
+// claims are written in, since a slip in one of those would be shared by the code that's proved.
+part of road_log
+
+// However much it has been plowed, a road isn't clear at the moment when a drift is reported.
+pub proof fn a_drift_reopens_a_road(was: RoadLog, log: RoadLog, drift: Drift, setting: Setting) {
+  require was.fits_drift(drift), log.has_gained_drift(was, drift)
+  claim not log.was_clear(setting, drift.at)
+
+  names = drift.lanes else was.road.lanes
+  event = event_between(drift.at, :drift, drift.from_m, drift.to_m else was.road.length_m)[0]
+  if was.road.lanes.find(names[0]) is some(i) {
+    prove log.lanes[i].events == was.lanes[i].events + [event]
+    a_drift_stays_until_plowed(log, log.lanes[i], event, event.span.from_m, setting, drift.at)
+  }
+}
+
+// One meter of a drift that no plow has covered since is enough to keep a road from being clear.
+proof fn a_drift_stays_until_plowed(
+  log: RoadLog,
+  lane: LaneLog,
+  drift: Event,
+  meter: Int,
+  setting: Setting,
+  at: Moment,
+) {
+  require log.lanes.has(lane), lane.events.has(drift), drift.action is :drift, drift.at <= at
+  require drift.span.has(meter), meter < log.road.length_m
+  require not any event in lane.events {
+    event.action is :plow and event.span.has(meter) and drift.at < event.at <= at
+  }
+
+  claim not log.was_clear(setting, at)
+
+  prove surface_from(lane.events, meter, at).drifted_at is some(since) and since <= at
+}
+
+// A truck with its blade up neither clears a road nor reopens it, even if it spreads salt.
+pub proof fn a_raised_blade_clears_nothing(
+  was: RoadLog,
+  log: RoadLog,
+  pass: Pass,
+  setting: Setting,
+  at: Moment,
+) {
+  require log.has_gained_pass(was, pass), pass.blade is :up
+  claim log.was_clear(setting, at) == was.was_clear(setting, at)
+
+  length = log.road.length_m
+  prove every i, lane in log.lanes {
+    was_waiting(setting, lane.events, length, at)
+      == was_waiting(setting, was.lanes[i].events, length, at)
+  } by {
+    salt_changes_no_wait(lane.events, was.lanes[i].events, events_of(pass), length, setting, at)
+  }
+}
+
+proof fn salt_changes_no_wait(
+  all: [Event],
+  events: [Event],
+  salting: [Event],
+  length: Int,
+  setting: Setting,
+  at: Moment,
+) {
+  require all == events + salting, every event in salting { event.action is :salt }
+  require all.size <= Size.max_items()
+  claim was_waiting(setting, all, length, at) == was_waiting(setting, events, length, at)
+
+  prove every meter in 0..length {
+    surface_from(all, meter, at).plowed_at == surface_from(events, meter, at).plowed_at
+  }
+
+  prove every meter in 0..length {
+    surface_from(all, meter, at).drifted_at == surface_from(events, meter, at).drifted_at
+  }
+}
+
+// No pass or drift changes whether a road was clear before it.
+pub proof fn the_past_is_kept(
+  was: RoadLog,
+  log: RoadLog,
+  lane_names: [Name],
+  events: [Event],
+  setting: Setting,
+  at: Moment,
+) {
+  require log.has_gained(was, lane_names, events), every event in events { at < event.at }
+  claim log.was_clear(setting, at) == was.was_clear(setting, at)
+
+  prove every i, lane in log.lanes {
+    every meter in 0..log.road.length_m {
+      surface_from(lane.events, meter, at) == surface_from(was.lanes[i].events, meter, at)
+    }
+  } by {
+    history.same_events_same_surface(lane.events, was.lanes[i].events, meter, at)
+  }
+}
+
+// Salt only counts where a truck spread it, and no plow has been since.
+pub proof fn plowed_salt_never_counts(events: [Event], meter: Int, at: Moment) {
+  claim if surface_from(events, meter, at).salted_at is some(spread) {
+    spread <= at
+      and (any event in events {
+        event.action is :salt and event.span.has(meter) and event.at == spread
+      })
+      and not any event in events {
+        event.action is :plow and event.span.has(meter) and spread < event.at <= at
+      }
+  }
+}
