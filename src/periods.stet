@@ -13,8 +13,34 @@ pub type Timeline { pub readonly periods: List<Period> = [] }
     every j in i + 1..@periods.size { @periods[j].first - @periods[i].last > 1us }
   }
 
+// Whether this timeline is made of these periods, and of lulls that are no longer than `gap`.
+pub spec fn Timeline.joins(self, periods: [Period], gap: Duration) -> Bool {
+  lull = max(gap, 1us)
+  has_them_all = every period in periods {
+    any joined in @periods { joined.first <= period.first and period.last <= joined.last }
+  }
+
+  has_their_ends = every joined in @periods {
+    (any period in periods { period.first == joined.first })
+      and any period in periods { period.last == joined.last }
+  }
+
+  has_no_long_lull = every at: Moment {
+    if covers(@periods, at) {
+      any period in periods { period.first <= at and at - period.last < lull }
+    }
+  }
+
+  has_no_short_break = every i in 1..@periods.size {
+    @periods[i].first - @periods[i - 1].last > lull
+  }
+
+  has_them_all and has_their_ends and has_no_long_lull and has_no_short_break
+}
+
 // Joins the periods that overlap or touch, and those that are no more than `gap` apart.
 pub fn Timeline.new(periods: [Period], gap: Duration = 0s) -> Timeline {
+  claim result.joins(periods, gap)
   claim if gap == 0s {
     every at: Moment { covers(result.periods, at) == covers(periods, at) }
   }
@@ -22,18 +48,21 @@ pub fn Timeline.new(periods: [Period], gap: Duration = 0s) -> Timeline {
   in_order = periods.sorted_by(period => period.first)
   var timeline = Timeline {}
   for i, period in in_order {
+    invariant timeline.joins(in_order[..i], gap)
     invariant if gap == 0s {
       every at: Moment { covers(timeline.periods, at) == covers(in_order[..i], at) }
     }
 
-    timeline.add(period, gap)
+    timeline.add(period, gap, proof_only(in_order[..i]))
   }
 
   timeline
 }
 
-fn Timeline.add(edit self, period: Period, gap: Duration) {
+fn Timeline.add(edit self, period: Period, gap: Duration, earlier: ProofOnly<List<Period>>) {
+  proved require @joins(earlier, gap)
   proved require every joined in @periods { joined.first <= period.first }
+  claim @joins(earlier + [period], gap)
   claim every joined in @periods { joined.first <= period.first }
   claim if gap == 0s {
     every at: Moment {

@@ -18,8 +18,17 @@ pub data StormStanding {
   may_resume: Bool = false,  // If it snowed now, that would be the same storm.
 }
 
+// The periods in which snow fell, of those that had started by `now`.
+spec fn snowy_periods(falls: [Fall], now: Moment) -> [Period] {
+  falls
+    .filter(fall => fall.amount != 0 and fall.from < now)
+    .map(fall => Period { first: fall.from, last: fall.to })
+}
+
 // Returns the storms that have started by `now`.
 pub fn find_storms(falls: [Fall], gap: Duration, now: Moment) -> Timeline {
+  claim result.joins(snowy_periods(falls, now), gap)
+
   started = falls.filter(fall => fall.amount > 0 and fall.from < now)
   Timeline.new(started.map(fall => Period { first: fall.from, last: fall.to }), gap)
 }
