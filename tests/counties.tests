@@ -1,0 +1,193 @@
+// Draws small counties: a plan, and twelve hours of reports at odd times and rates.
+import random { Rng }
+import /src/county { County, Standing }
+import /src/helpers { minute }
+import /src/plan { Class, LaneNames, Plan, Road, Route, SaltLifetime }
+import /src/reports { Drift, Handover, Pass, Report, Snowfall, Temperature }
+import /src/units { Celsius, Millimeters, Name }
+
+pub data Case { plan: Plan, reports: List<Report>, now: Moment }
+
+pub fn Case.standing(self) -> Standing {
+  var county = County.new(@plan)
+  for report in @reports { county.record(report) }
+  county.standing(@now)
+}
+
+pub fn random_case(edit rng: Rng) -> Case {
+  plan = random_plan(edit rng)
+  var reports = List<Report>()
+  for zone in plan.zones { reports.append(random_weather(edit rng, zone)) }
+  for road in plan.roads {
+    for _ in 0..rng.below(20) { reports.push(random_road_report(edit rng, road)) }
+  }
+
+  for route in plan.routes {
+    for at in distinct_moments(edit rng, 3) {
+      reports.push(:handover(Handover { at, route: route.name, truck: "T{rng.below(9)}" }))
+    }
+  }
+
+  rng.shuffle(edit reports)
+  Case { plan, reports, now: random_moment(edit rng) }
+}
+
+// Half are within a microsecond of an hour, so that reports often tie, or just fail to.
+fn random_moment(edit rng: Rng) -> Moment {
+  offset = if rng.below(2) == 0 { rng.below(1h / 1us) } else { [-1, 0, 0, 1][rng.below(4)] }
+  minute(60 * rng.below(12)) + offset * 1us
+}
+
+fn distinct_moments(edit rng: Rng, at_most: Int) -> List<Moment> {
+  count = rng.below(at_most + 1)
+  Set<Moment>.of(List.filled_by(count, _ => random_moment(edit rng))).keys().sorted()
+}
+
+fn random_minutes(edit rng: Rng) -> Int {
+  if rng.below(2) == 0 { 60 * rng.below(4) } else { rng.below(240) }
+}
+
+// It's at one of the salt table's temperatures, or a hundredth of a degree from it.
+fn random_celsius(edit rng: Rng) -> Celsius {
+  Celsius.units(-450 * rng.below(4) + rng.below(3) - 1)
+}
+
+fn random_plan(edit rng: Rng) -> Plan {
+  classes = List.filled_by(1 + rng.below(3), i => {
+    max_wait_minutes = random_minutes(edit rng)
+    Class {
+      name: "class {i}",
+      plow_at_mm: Millimeters.units(1 + rng.below(2000)),
+      max_wait_minutes,
+      supervisor_minutes: max_wait_minutes + random_minutes(edit rng),
+    }
+  })
+
+  var salt_lifetimes = List.filled_by(rng.below(5), i => SaltLifetime {
+    at_least_c: Celsius.units(-450 * i),
+    minutes: 2 * random_minutes(edit rng),
+  })
+
+  rng.shuffle(edit salt_lifetimes)
+
+  zones: List<Name> = List.filled_by(1 + rng.below(3), i => "zone {i}")
+  routes = List.filled_by(1 + rng.below(3), i => Route {
+    name: "route {i}",
+    after_storm_minutes: random_minutes(edit rng),
+  })
+
+  var roads = List.filled_by(1 + rng.below(4), i => Road {
+    name: "road {i}",
+    class: classes[rng.below(classes.size)].name,
+    zone: zones[rng.below(zones.size)],
+    route: routes[rng.below(routes.size)].name,
+    length_m: 1 + rng.below(5),
+    lanes: List.filled_by(1 + rng.below(3), lane => "lane {lane}"),
+  })
+
+  rng.shuffle(edit roads)
+
+  Plan {
+    classes,
+    salt_lifetimes,
+    zones,
+    routes,
+    roads,
+    storm_gap_minutes: random_minutes(edit rng),
+  }
+}
+
+fn random_weather(edit rng: Rng, zone: Str) -> List<Report> {
+  var reports = List<Report>()
+  edges = distinct_moments(edit rng, 10)
+  for i in 1..edges.size {
+    if rng.below(3) == 0 { continue }
+    mm = Millimeters.units(if rng.below(5) == 0 { 0 } else { rng.below(2500) })
+    reports.push(:snowfall(Snowfall { zone, from: edges[i - 1], to: edges[i], mm }))
+  }
+
+  for _ in 0..rng.below(10) {
+    (at, celsius) = (random_moment(edit rng), random_celsius(edit rng))
+    reports.push(:temperature(Temperature { at, zone, celsius }))
+  }
+
+  reports
+}
+
+fn random_road_report(edit rng: Rng, road: Road) -> Report {
+  at = random_moment(edit rng)
+
+  // These may name a lane twice.
+  some_lanes: LaneNames =
+    List.filled_by(1 + rng.below(2), _ => road.lanes[rng.below(road.lanes.size)])
+  near = rng.below(road.length_m)
+  far = near + 1 + rng.below(road.length_m - near)
+  (from_m, to_m) = if rng.below(2) == 0 { (near, far) } else { (far, near) }
+
+  if rng.below(5) == 0 {
+    drift = Drift { at, road: road.name, lanes: if rng.below(2) == 0 { some_lanes } else { none } }
+    return :drift(match rng.below(4) {
+      0 => drift
+      1 => Drift { ..drift, from_m: near }
+      2 => Drift { ..drift, to_m: far }
+      else => Drift { ..drift, from_m, to_m }
+    })
+  }
+
+  whole = Pass {
+    at,
+    truck: "T{rng.below(9)}",
+    road: road.name,
+    lanes: road.lanes,
+    from_m: 0,
+    to_m: road.length_m,
+    blade: if rng.below(4) == 0 { :up } else { :down },
+    salt: rng.below(2) == 0,
+  }
+
+  :pass(if rng.below(3) == 0 { whole } else { Pass { ..whole, lanes: some_lanes, from_m, to_m } })
+}
+
+test "on any plan, reports that arrive out of order or twice give the same standing" (seed: u64) {
+  var rng = random.new(seed)
+  case = random_case(edit rng)
+  var reports = case.reports + case.reports.filter(_ => rng.below(2) == 0)
+  rng.shuffle(edit reports)
+  expect Case { ..case, reports }.standing() == case.standing()
+}
+
+test "on any plan, handovers change nothing but the trucks" (seed: u64) {
+  var rng = random.new(seed)
+  case = random_case(edit rng)
+  var standing = case.standing()
+  for edit route in standing.routes { route.truck = none }
+  reports = case.reports.filter(report => report is not :handover(_))
+  expect Case { ..case, reports }.standing() == standing
+}
+
+test "what happens later doesn't change how things stood" (seed: u64) {
+  var rng = random.new(seed)
+  case = random_case(edit rng)
+  reports = case.reports.filter(report => match report {
+    :snowfall(fall) => fall.from < case.now
+    :temperature(reading) => reading.at <= case.now
+    :pass(pass) => pass.at <= case.now
+    :drift(drift) => drift.at <= case.now
+    :handover(handover) => handover.at <= case.now
+  })
+
+  expect Case { ..case, reports }.standing() == case.standing()
+}
+
+test "once a storm is over and its route has been clear, nothing later changes that" (seed: u64) {
+  var rng = random.new(seed)
+  case = random_case(edit rng)
+  later = Case { ..case, now: minute(24 * 60) }.standing()
+  for i, route in case.standing().routes {
+    for j, storm in route.storms {
+      if storm.first_clear_at is not none and not storm.may_resume {
+        expect later.routes[i].storms[j] == storm
+      }
+    }
+  }
+}
