@@ -182,7 +182,7 @@ fn Ground.judge_storms(
     covers(record.waits.periods, at) == any road in roads { covers(road.waits, at) }
   }
 
-  find_storms(falls, @network.storm_gap, now).periods.map(storm => record.judge(storm))
+  find_storms(falls, @network.storm_gap, now).map(storm => record.judge(storm))
 }
 
 // What a zone's weather does to its roads.

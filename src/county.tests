@@ -152,3 +152,12 @@ test "a route's roads have to be clear at the same moment" {
   storm = county.standing(minute(300)).routes[0].storms[0]
   expect storm.verdict == :met_late and storm.first_clear_at == minute(241)
 }
+
+test "with no storm gap, snow after the shortest lull doesn't undo a target that was met" {
+  var county = County.new(Plan { ..demo_plan(), storm_gap_minutes: 0 })
+  county.record(snowing("valley", 0, 60, 1))
+  (from, to) = (minute(60) + 1us, minute(120))
+  county.record(:snowfall(Snowfall { zone: "valley", from, to, mm: 50 }))
+  storms = county.standing(minute(600)).routes[0].storms
+  expect storms.map(storm => storm.verdict) == [:met, :missed]
+}

@@ -7,74 +7,76 @@ pub spec fn covers(periods: [Period], at: Moment) -> Bool {
   any period in periods { period.first <= at <= period.last }
 }
 
-// The periods are in order, and there's at least one free moment between any two.
-pub type Timeline { pub readonly periods: List<Period> = [] }
-  claim every i in 0..@periods.size {
-    every j in i + 1..@periods.size { @periods[j].first - @periods[i].last > 1us }
+// Whether these are in order, and any two are more than `gap` apart.
+spec fn are_apart(periods: [Period], gap: Duration) -> Bool {
+  every i in 0..periods.size {
+    every j in i + 1..periods.size { periods[j].first - periods[i].last > gap }
   }
+}
 
-// Whether this timeline is made of these periods, and of lulls that are no longer than `gap`.
-pub spec fn Timeline.joins(self, periods: [Period], gap: Duration) -> Bool {
-  lull = max(gap, 1us)
+// Whether `joined` is made of these periods, and of just the lulls that are no longer than `gap`.
+pub spec fn joins(joined: [Period], periods: [Period], gap: Duration) -> Bool {
   has_them_all = every period in periods {
-    any joined in @periods { joined.first <= period.first and period.last <= joined.last }
+    any whole in joined { whole.first <= period.first and period.last <= whole.last }
   }
 
-  has_their_ends = every joined in @periods {
-    (any period in periods { period.first == joined.first })
-      and any period in periods { period.last == joined.last }
+  has_their_ends = every whole in joined {
+    (any period in periods { period.first == whole.first })
+      and any period in periods { period.last == whole.last }
   }
 
   has_no_long_lull = every at: Moment {
-    if covers(@periods, at) {
-      any period in periods { period.first <= at and at - period.last < lull }
+    if covers(joined, at) {
+      any period in periods {
+        period.first <= at and (at <= period.last or at - period.last < gap)
+      }
     }
   }
 
-  has_no_short_break = every i in 1..@periods.size {
-    @periods[i].first - @periods[i - 1].last > lull
-  }
-
-  has_them_all and has_their_ends and has_no_long_lull and has_no_short_break
+  has_them_all and has_their_ends and has_no_long_lull and are_apart(joined, gap)
 }
 
-// Joins the periods that overlap or touch, and those that are no more than `gap` apart.
-pub fn Timeline.new(periods: [Period], gap: Duration = 0s) -> Timeline {
-  claim result.joins(periods, gap)
-  claim if gap == 0s {
-    every at: Moment { covers(result.periods, at) == covers(periods, at) }
-  }
+// Joins the periods that overlap, and those that are no more than `gap` apart.
+pub fn join(periods: [Period], gap: Duration) -> List<Period> {
+  require gap >= 0s
+  claim joins(result, periods, gap)
 
   in_order = periods.sorted_by(period => period.first)
-  var timeline = Timeline {}
+  var joined = List<Period>()
   for i, period in in_order {
-    invariant timeline.joins(in_order[..i], gap)
-    invariant if gap == 0s {
-      every at: Moment { covers(timeline.periods, at) == covers(in_order[..i], at) }
-    }
+    invariant joins(joined, in_order[..i], gap)
 
-    timeline.add(period, gap, proof_only(in_order[..i]))
+    join_next(edit joined, period, gap, proof_only(in_order[..i]))
   }
 
-  timeline
+  joined
 }
 
-fn Timeline.add(edit self, period: Period, gap: Duration, earlier: ProofOnly<List<Period>>) {
-  proved require @joins(earlier, gap)
-  proved require every joined in @periods { joined.first <= period.first }
-  claim @joins(earlier + [period], gap)
-  claim every joined in @periods { joined.first <= period.first }
-  claim if gap == 0s {
-    every at: Moment {
-      covers(@periods, at) == (covers(old @periods, at) or period.first <= at <= period.last)
-    }
-  }
+fn join_next(
+  edit joined: List<Period>,
+  period: Period,
+  gap: Duration,
+  earlier: ProofOnly<List<Period>>,
+) {
+  proved require gap >= 0s and joins(joined, earlier, gap)
+  proved require every whole in joined { whole.first <= period.first }
+  claim joins(joined, earlier + [period], gap)
 
-  if @periods.last() is some(latest) and period.first - latest.last <= max(gap, 1us) {
-    @periods[@periods.size - 1] = Period { ..latest, last: max(latest.last, period.last) }
+  if joined.last() is some(latest) and period.first - latest.last <= gap {
+    joined[joined.size - 1] = Period { ..latest, last: max(latest.last, period.last) }
   } else {
-    @periods.push(period)
+    joined.push(period)
   }
+}
+
+// The periods are in order, and there's at least one free moment between any two.
+pub type Timeline { pub readonly periods: List<Period> }
+  claim are_apart(@periods, 1us)
+
+pub fn Timeline.new(periods: [Period]) -> Timeline {
+  claim every at: Moment { covers(result.periods, at) == covers(periods, at) }
+
+  Timeline { periods: join(periods, 1us) }
 }
 
 // Returns the first moment of the window that no period covers.

@@ -4,7 +4,7 @@ fn minutes(first: Int, last: Int) -> Period { Period { first: minute(first), las
 
 test "periods join if they're within the gap, in any order" {
   periods = [minutes(61, 70), minutes(40, 50), minutes(5, 10), minutes(0, 30)]
-  expect Timeline.new(periods, 10m).periods == [minutes(0, 50), minutes(61, 70)]
+  expect join(periods, 10m) == [minutes(0, 50), minutes(61, 70)]
 }
 
 test "there's no free moment between periods that touch" {

@@ -1,5 +1,5 @@
 // Groups a route's snowfall into storms, and judges the route against its target after each.
-import ./periods { Period, Timeline, covers }
+import ./periods { Period, Timeline, covers, join, joins }
 import ./snow { Fall }
 
 pub type Verdict =
@@ -26,11 +26,11 @@ spec fn snowy_periods(falls: [Fall], now: Moment) -> [Period] {
 }
 
 // Returns the storms that have started by `now`.
-pub fn find_storms(falls: [Fall], gap: Duration, now: Moment) -> Timeline {
-  claim result.joins(snowy_periods(falls, now), gap)
+pub fn find_storms(falls: [Fall], gap: Duration, now: Moment) -> List<Period> {
+  claim joins(result, snowy_periods(falls, now), gap)
 
   started = falls.filter(fall => fall.amount > 0 and fall.from < now)
-  Timeline.new(started.map(fall => Period { first: fall.from, last: fall.to }), gap)
+  join(started.map(fall => Period { first: fall.from, last: fall.to }), gap)
 }
 
 // A route's record up to `now`. `waits` covers each moment at which any of its roads wasn't clear.
