@@ -25,6 +25,12 @@ type Ground { network: Network, zones: Map<Text, Weather>, roads: Map<Text, Road
   claim every name, _ in @network.roads { @roads.has(name) }
 
 pub fn County.new(plan: Plan) -> County {
+  // It starts with the plan, and with no snow, passes or drifts.
+  claim if succeeds { identical(result.ground.network, Network.new(plan)) }
+  claim if succeeds {
+    every _, weather in result.ground.zones { weather.noted_falls().is_empty() }
+  }
+
   claim if succeeds {
     every road in plan.roads {
       result.ground.roads.get(road.name) is some(log) and log.road == road and log.is_empty()
@@ -163,7 +169,9 @@ fn Ground.judge_storms(
   now: Moment,
 ) -> List<StormStanding> {
   proved require @has_route_waits(route, roads, now)
-  claim every storm in result { @has_right_times(route, storm, now) }
+  claim every storm in result {
+    @has_right_times(route, storm, now) and storm.has_right_verdict(now)
+  }
 
   zone_names = Set<Text>.of(roads.map(road => @network.road_named(road.standing.name).zone))
   falls = zone_names.keys().flat_map(name => {

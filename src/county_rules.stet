@@ -137,8 +137,9 @@ spec fn Ground.has_right_times(self, route: Route, storm: StormStanding, now: Mo
 
 spec fn Ground.judges_every_route(self, routes: [RouteStanding], now: Moment) -> Bool {
   routes.size == @network.routes.size and every i, entry in @network.routes.entry_list() {
-    routes[i].name == entry.key
-      and every storm in routes[i].storms { @has_right_times(entry.value, storm, now) }
+    routes[i].name == entry.key and every storm in routes[i].storms {
+      @has_right_times(entry.value, storm, now) and storm.has_right_verdict(now)
+    }
   }
 }
 

@@ -18,6 +18,18 @@ pub data StormStanding {
   may_resume: Bool = false,  // If it snowed now, that would be the same storm.
 }
 
+// No two of these can hold at once, so a storm's times settle its verdict.
+pub spec fn StormStanding.has_right_verdict(self, now: Moment) -> Bool {
+  due = @due_at else return @verdict is :snowing
+  match @verdict {
+    :snowing => false
+    :pending => @first_clear_at is none and now <= due
+    :missed => @first_clear_at is none and now > due
+    :met => @first_clear_at is some(at) and at <= due
+    :met_late => @first_clear_at is some(at) and at > due
+  }
+}
+
 // The periods in which snow fell, of those that had started by `now`.
 spec fn snowy_periods(falls: [Fall], now: Moment) -> [Period] {
   falls
@@ -57,15 +69,7 @@ pub fn RouteRecord.judge(self, storm: Period) -> StormStanding {
   claim result.ended_at == if has_ended { some(storm.last) } else { none }
   claim result.due_at == if has_ended { some(due) } else { none }
   claim result.may_resume == (has_ended and @now - storm.last <= @storm_gap)
-
-  // No two of these can hold at once, so they settle the verdict.
-  claim match result.verdict {
-    :snowing => not has_ended
-    :pending => has_ended and result.first_clear_at is none and @now <= due
-    :missed => has_ended and result.first_clear_at is none and @now > due
-    :met => result.first_clear_at is some(at) and at <= due
-    :met_late => result.first_clear_at is some(at) and at > due
-  }
+  claim result.has_right_verdict(@now)
 
   if @now < storm.last {
     return StormStanding { started_at: storm.first, verdict: :snowing }
