@@ -1,6 +1,7 @@
 import ./county { County }
-import ./helpers { demo_plan, minute }
-import ./reports { Drift, Handover, Report }
+import ./helpers { demo_plan, minute, plowing }
+import ./reports { Drift, Handover, Report, Snowfall }
+import ./units { Millimeters }
 
 fn board_after(reports: [Report], now: Moment) -> Text {
   var county = County.new(demo_plan())
@@ -27,6 +28,36 @@ test "a name in a report can't add a line or move the cursor" {
   handover = Handover { at: minute(0), route: "town", truck: "T1\nT2\u{1b}[2J" }
   board = board_after([:handover(handover)], minute(0))
   expect not board.contains("\nT2") and not board.contains("\u{1b}")
+}
+
+fn valley_snow(from: Int, to: Int, mm: Millimeters) -> Report {
+  :snowfall(Snowfall { zone: "valley", from: minute(from), to: minute(to), mm })
+}
+
+// Returns the rows that begin with this name, with one space between their words.
+fn rows_for(board: Str, name: Str) -> List<Text> {
+  board.lines().filter(line => line.starts_with(name)).map(line => line.words().list().join(" "))
+}
+
+test "each storm has a row, and only the one that could resume says so" {
+  reports: List<Report> = [
+    valley_snow(0, 60, 30),
+    :pass(plowing(300, "Main St", ["east", "west"], 0, 4000)),
+    valley_snow(600, 660, 30),
+  ]
+  first: Text = "town - 2027-01-07 01:00 2027-01-07 04:00 2027-01-07 05:00 met late"
+  expect rows_for(board_after(reports, minute(630)), "town") == [first, "town - - - - snowing"]
+  expect rows_for(board_after(reports, minute(900)), "town")
+    == [first, "town - 2027-01-07 11:00 2027-01-07 14:00 - missed (unless snow resumes)"]
+}
+
+test "an overdue lane is shown with its exact snow, even if no truck has its route" {
+  reports: List<Report> = [
+    valley_snow(0, 60, 19.99),
+    :drift(Drift { at: minute(0), road: "Mill Ln" }),
+  ]
+  expect rows_for(board_after(reports, minute(241)), "Mill Ln")
+    == ["Mill Ln both town - 4h 01m 0h 01m", "Mill Ln both drifted 19.99 mm - 0-900 m"]
 }
 
 test show_duration {

@@ -55,6 +55,20 @@ test "every bad report is named, and no standing is printed" with scenarios {
   })
 }
 
+test "one bad report among good ones is enough to hold the standing back" with scenarios {
+  bad_line = `{"type": "drift", "at": "2027-01-07T01:00:00Z", "road": "Mill Ln", "to_m": 901}`
+  with_tool(() => {
+    expect run_command("plan", input: "{bad_line}\n{demo_reports.utf8_lossy()}") == CommandResult {
+      exit_code: 1,
+      stderr: """
+        snow-routes: line 1: the road is only 900 m long
+        snow-routes: refused 1 report, so there's no standing
+
+        """,
+    }
+  })
+}
+
 test "a bad plan exits with 1, and a missing file or a bad option with 2" with scenarios {
   with_tool(() => {
     expect run_command("bad-plan storm") == CommandResult {

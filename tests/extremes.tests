@@ -1,0 +1,47 @@
+// The claims only cover calls that return, so this looks for a panic at the ends of every range.
+import /src/board
+import /src/plan { Class, Length, Plan, Road, Route, SaltLifetime }
+import /src/reports { Drift, Pass, Report, Snowfall, Temperature }
+import /src/units { Minutes }
+import ./counties { Case }
+
+test "no time, depth or distance is too large for a standing" (
+  class: Class,
+  route: Route,
+  salt: SaltLifetime,
+  storm_gap_minutes: Minutes,
+  length_m: Length,
+  snowfall: Snowfall,
+  reading: Temperature,
+  pass: Pass,
+  drifted_at: Moment,
+  now: Moment,
+) {
+  road = Road {
+    name: pass.road,
+    class: class.name,
+    zone: snowfall.zone,
+    route: route.name,
+    length_m,
+    lanes: ["served", "missed"],
+  }
+
+  plan = Plan {
+    classes: [class],
+    salt_lifetimes: [salt],
+    zones: [road.zone],
+    routes: [route],
+    roads: [road],
+    storm_gap_minutes,
+  }
+
+  reports: List<Report> = [
+    :snowfall(snowfall),
+    :temperature(Temperature { ..reading, zone: road.zone }),
+    :pass(Pass { ..pass, lanes: ["served"], from_m: pass.from_m % length_m, to_m: length_m }),
+    :drift(Drift { at: drifted_at, road: road.name }),
+  ]
+
+  shown = board.render(Case { plan, reports, now }.standing())
+  if drifted_at <= now { expect shown.contains("0 of 1 roads clear") }
+}
