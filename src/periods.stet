@@ -44,6 +44,7 @@ pub fn join(periods: [Period], gap: Duration) -> List<Period> {
   in_order = periods.sorted_by(period => period.first)
   var joined = List<Period>()
   for i, period in in_order {
+    // The periods so far have been joined.
     invariant joins(joined, in_order[..i], gap)
 
     join_next(edit joined, period, gap, proof_only(in_order[..i]))

@@ -122,9 +122,6 @@ fn first_repeat(names: [Text]) -> Text? {
   var seen = Set<Text>()
   for done, name in names {
     invariant every other: Text { seen.has(other) == names[..done].has(other) }
-    invariant every j in 0..done {
-      every i in 0..j { names[i] != names[j] }
-    }
 
     if seen.has(name) { return name }
     seen.add(name)

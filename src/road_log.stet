@@ -146,6 +146,7 @@ pub fn RoadLog.assess(self, setting: Setting) -> Assessment {
         and shows(each.lane, @lanes[i].events, setting.now)
     }
 
+    // The waits are those of the lanes so far.
     invariant every at: Moment {
       covers(waits, at)
         == (at <= setting.now

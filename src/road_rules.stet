@@ -10,7 +10,6 @@ pub proof fn a_drift_reopens_a_road(was: RoadLog, log: RoadLog, drift: Drift, se
   names = drift.lanes else was.road.lanes
   event = event_between(drift.at, :drift, drift.from_m, drift.to_m else was.road.length_m)[0]
   if was.road.lanes.find(names[0]) is some(i) {
-    prove log.lanes[i].events == was.lanes[i].events + [event]
     a_drift_stays_until_plowed(log, log.lanes[i], event, event.span.from_m, setting, drift.at)
   }
 }
@@ -69,10 +68,6 @@ proof fn salt_changes_no_wait(
 
   prove every meter in 0..length {
     surface_from(all, meter, at).plowed_at == surface_from(events, meter, at).plowed_at
-  }
-
-  prove every meter in 0..length {
-    surface_from(all, meter, at).drifted_at == surface_from(events, meter, at).drifted_at
   }
 }
 

@@ -60,11 +60,7 @@ pub fn SaltWear.worn_at(self, spread_at: Moment) -> Moment {
   var lifetime = @changes[..passed].last()?.lifetime else @initial
   var worn_at = spread_at + lifetime
   for done, change in @changes[passed..] {
-    invariant worn_at >= spread_at
     invariant every i in passed + done..@changes.size { worn_at - @changes[i].at <= lifetime }
-    invariant every i in passed..passed + done {
-      if @changes[i].lifetime == 0s { worn_at <= @changes[i].at }
-    }
 
     if change.at >= worn_at { break }
     left = (worn_at - change.at).micros()

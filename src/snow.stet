@@ -134,6 +134,4 @@ proof fn totals_add_up(snow: Accumulation, at: Moment, finished: Int, count: Int
 pub proof fn none_before_a_pass(snow: Accumulation, plowed_at: Moment, at: Moment) {
   require at <= plowed_at
   claim snow.depth_since(plowed_at, at) <= 0
-
-  prove every step in snow.steps { step.fall.fallen_by(at) <= step.fall.fallen_by(plowed_at) }
 }

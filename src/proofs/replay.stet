@@ -168,7 +168,6 @@ pub proof fn stands_as_shown(
   require shows(lane, events, setting.now), standing.describes(setting, lane)
   claim is_true_to(standing, events, lane.length, setting)
 
-  waits_as_shown(lane, events, setting, setting.now)
   prove every at: Moment {
     lane_needs_pass(setting, lane, at) == any meter in 0..lane.length {
       needs_pass(setting, surface_from(events, meter, setting.now), at)
