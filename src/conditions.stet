@@ -96,6 +96,18 @@ pub spec fn lane_needs_pass(setting: Setting, lane: Lane, at: Moment) -> Bool {
   any stretch in lane.stretches { needs_pass(setting, stretch.surface, at) }
 }
 
+pub spec fn LaneStanding.sums_up_its_stretches(self) -> Bool {
+  opaque
+
+  has_a_drift = any each in @stretches { each.drifted_at is not none }
+  salted_m =
+    @stretches.sum(each => if each.salted_until is none { 0 } else { each.to_m - each.from_m })
+  (@condition is :clear or (@condition is :drifted) == has_a_drift)
+    and (every each in @stretches { each.snow_mm <= @snow_mm })
+    and (any each in @stretches { each.snow_mm == @snow_mm })
+    and @salted_m == salted_m
+}
+
 pub spec fn LaneStanding.describes(self, setting: Setting, lane: Lane) -> Bool {
   opaque
 
@@ -113,24 +125,11 @@ pub spec fn LaneStanding.describes(self, setting: Setting, lane: Lane) -> Bool {
     shown.from_m == span.from_m and shown.to_m == span.to_m and shown.describes(setting, surface)
   }
 
-  has_right_condition and has_right_wait and has_right_stretches
+  has_right_condition and has_right_wait and has_right_stretches and @sums_up_its_stretches()
 }
 
 pub fn Setting.assess_lane(self, name: Str, lane: Lane) -> LaneStanding {
   claim result.name == name and result.describes(self, lane)
-
-  // The rest sums up its stretches.
-  claim if result.condition is not :clear {
-    (result.condition is :drifted) == any each in result.stretches { each.drifted_at is not none }
-  }
-
-  claim every each in result.stretches { each.snow_mm <= result.snow_mm }
-  claim any each in result.stretches { each.snow_mm == result.snow_mm }
-  claim result.salted_m == result.stretches.sum(each => if each.salted_until is none {
-    0
-  } else {
-    each.to_m - each.from_m
-  })
 
   stretches = lane.stretches.map(stretch => @assess_stretch(stretch))
   waiting_since = stretches.filter_map(stretch => stretch.waiting_since).min()

@@ -59,7 +59,11 @@ pub spec fn is_true_to(
     any stretch in standing.stretches { stretch.from_m <= meter < stretch.to_m }
   }
 
-  has_right_condition and has_right_wait and has_right_stretches and has_every_meter
+  has_right_condition
+    and has_right_wait
+    and has_right_stretches
+    and has_every_meter
+    and standing.sums_up_its_stretches()
 }
 
 pub fn Replay.of(reported: [Event], length: Length, setting: Setting) -> Replay {
