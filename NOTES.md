@@ -30,6 +30,8 @@
 - A plow doesn't remove salt or a drift from the same moment, so salt spread behind a blade stays.
 - When the temperature changes, salt keeps its share of its lifetime: half of four hours becomes half
   of two. It's gone for good once it's colder than every row of the table.
+- Part of a snowfall is rounded down to a trillionth of a millimeter, a depth that's shown to a
+  hundredth, and salt's share of a new lifetime to a microsecond.
 - Until a zone has a temperature, salt there gets the table's shortest lifetime. Of two readings for
   one moment, the colder counts.
 - A lane that has waited exactly its class's time isn't overdue yet.

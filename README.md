@@ -63,16 +63,28 @@ pub fn lanes_to_escalate(plan: Plan, reports: [Report], now: Moment) -> List<Tex
 
 ## What's proved, and what's only tested
 
-| Proved, for calls that return | Only tested |
-|-|-|
-| A pass is noted only on its own lanes and stretch, and as plowing just if its blade was down. Applying it changes every meter that it covers, and no other. | Replaying what was noted in time order, so that late or repeated reports give the same standing |
-| Plowing removes a stretch's salt and its drift, and nothing else clears a drift. Salt isn't counted from the time that it's found to wear away. | Finding that time from the temperatures, and adding up a lane's salted meters |
-| A road is clear just when no stretch of any lane has a drift, or an estimate of snow that reaches its plowing depth. A lane's wait runs from when the first of those stretches got that way. | The estimate of snow since a pass |
-| Of a road's lanes, all that have waited longer than the class allows are picked out, and no more. Each is marked for a supervisor just if it has waited longer than that time too. | Giving each road its own class and weather, and gathering and ordering the county's list |
-| A handover changes nothing that the roads' standings and the two lists are worked out from. | Which truck is shown, and that a handover leaves the after-storm verdicts alone |
-| A route is first clear at the first moment from a storm's end that's outside all the waits that were found. Its target is met just if that's in time. | Finding the storms and the past waits |
-| A report that's refused changes nothing. | Which plans and reports are refused, and all that the command reads and prints |
+The proofs start at a `Plan` and `Report`s, stop at a `Standing`, and cover the calls that return.
+[src/history.stet](src/history.stet) says what a lane's passes and drifts leave on each meter, in
+whatever order they arrived, and the standing is proved against that.
 
-tests/model.tests compares the library with a model that steps through each minute on each meter.
-test/season.py runs a winter of 2,000 roads and half a million reports through the built program,
-which takes it about a second.
+| Proved | Where the proof stops, and tests take over |
+|-|-|
+| A report is accepted just if the county has its place, it fits the road, and it clashes with no earlier snowfall or handover. One that's refused changes nothing. | Which plans are refused, that the county has a place for just the plan's zones and routes, and the reason that a refusal gives |
+| A pass or a drift is noted at its own time, on just its own road, lanes and stretch, and all that was noted before is kept. A pass plows just if its blade was down, and salts just if it spread salt. | |
+| Every meter of every lane shows its last plowing, its first drift since, and the snow that has fallen in its zone since. The order of the passes and drifts doesn't matter, nor do repeats or later ones. Each snowfall counts once, at an even rate. | That the whole standing is the same in any order, down to where the stretches are cut |
+| Salt counts only where a truck spread it and no plow has been since, and until the time that it's found to wear away. | Finding that time from the zone's temperatures. Just two steps of it are proved: a temperature gets the right row of the table, and salt doesn't outlast a later lifetime of zero. |
+| A road is clear just when no meter of any lane has a drift, or snow that reaches its class's plowing depth. A lane's wait runs from when the first of those meters got that way. A drift reopens a road until all of it is plowed, and a raised blade clears nothing. | |
+| The county lists every lane that has waited longer than its own class allows, and no other, with when it began to wait and when it was due, earliest due first. Each needs a supervisor just if it has waited longer than that time too. | The order of lanes that were due at the same moment |
+| A handover changes nothing that the roads' standings and the two lists are worked out from. | Which truck is shown, and that a handover leaves the storms that are found alone |
+| After each storm that's found, a route is first clear at the first moment when all its roads were. It's due by its own target, and its verdict follows from those times. No pass or drift changes whether a road was clear before it. | Finding a route's storms, and whether one may resume. Joining snowfalls into storms is proved, but not giving that step the route's own snowfalls and the plan's gap, or showing each storm that it finds. |
+
+All that the command reads and prints is only tested. Overflows, indexes and lookups by name that the
+compiler can't prove safe are checked as the program runs, and would panic.
+
+| Test | What it does |
+|-|-|
+| tests/exact_model.tests | Compares every field of a standing with a model, on random plans, at odd times and rates, and a microsecond either side of a change. It rounds snow and salt as the library does. |
+| tests/model.tests | Compares one plan with a model that steps through each minute on each meter, and needs no rounding |
+| tests/counties.tests | Draws the random plans, and tries late, repeated and later reports on them |
+| tests/extremes.tests | Looks for a panic at the largest times, depths and distances |
+| test/season.py | Runs a winter of 2,000 roads and half a million reports through the built program, which takes it about a second |
