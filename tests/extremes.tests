@@ -1,5 +1,5 @@
 // The claims only cover calls that return, so this looks for a panic at the ends of every range.
-import /src/board
+import /src/snow-routes/board
 import /src/plan { Class, Length, Plan, Road, Route, SaltLifetime }
 import /src/reports { Drift, Pass, Report, Snowfall, Temperature }
 import /src/units { Minutes }

@@ -1,11 +1,7 @@
 // Lays a standing out for a dispatcher to read.
+import snow_routes { LaneStanding, OverdueLane, RoadStanding, RouteStanding, Standing, StormStanding }
 import time
 import unicode
-import ./conditions { LaneStanding, RoadStanding }
-import ./county { RouteStanding, Standing }
-import ./escalation { OverdueLane }
-import ./storms { StormStanding }
-import ./units { Span }
 
 pub fn render(standing: Standing) -> Text {
   clear_count = standing.roads.count(road => road.is_clear)
@@ -72,6 +68,8 @@ fn road_rows(road: RoadStanding) -> List<List<Text>> {
 
   rows
 }
+
+data Span { from_m: Int, to_m: Int }
 
 fn show_waiting_spans(lane: LaneStanding) -> Text {
   var spans = List<Span>()

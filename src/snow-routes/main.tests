@@ -1,9 +1,9 @@
 // These tests run the real main on a simulated machine.
 import server/scenarios { CommandResult, run_command }
-import ./county { Standing }
-import ./helpers { demo_plan, demo_plan_json, minute }
+import snow_routes { Standing }
+import ../helpers { demo_plan, demo_plan_json, minute }
 
-const demo_reports: [u8] = embed "../demo/storm.jsonl"
+const demo_reports: [u8] = embed "../../demo/storm.jsonl"
 
 fn with_tool(scene: fn()) {
   bad_plan = demo_plan_json.replace("Mill Ln", "Main St")

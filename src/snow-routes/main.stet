@@ -2,12 +2,10 @@
 import cli
 import io
 import json
+import snow_routes { County, Plan, Report }
 import system
 import time
 import ./board
-import ./county { County }
-import ./plan { Plan }
-import ./reports { Report }
 
 // Shows the standing of a county's roads, from its plan (JSON) and its reports (a JSON object on
 // each line). Without REPORTS, it reads them from standard input.

@@ -1,7 +1,5 @@
-import ./county { County }
-import ./helpers { demo_plan, minute, plowing }
-import ./reports { Drift, Handover, Report, Snowfall }
-import ./units { Millimeters }
+import snow_routes { County, Drift, Handover, Millimeters, Report, Snowfall }
+import ../helpers { demo_plan, minute, plowing }
 
 fn board_after(reports: [Report], now: Moment) -> Text {
   var county = County.new(demo_plan())
