@@ -6,8 +6,8 @@ each route first met its after-storm target. [NOTES.md](NOTES.md) says how we re
 
 ## The command
 
-    stet build
-    tmp/main demo/plan.json demo/storm.jsonl --at 2027-01-07T09:00:00Z
+    stet build src/snow-routes/main.stet -o tmp/snow-routes
+    tmp/snow-routes demo/plan.json demo/storm.jsonl --at 2027-01-07T09:00:00Z
 
 That prints [demo/standing.txt](demo/standing.txt), which begins:
 
@@ -47,12 +47,11 @@ temperatures have up to two decimal places, and a depth is at most 100,000 mm.
 
 ## The library
 
-[src/county.stet](src/county.stet) is the entry point, and uses no files or clock. From a module in src/:
+[snow_routes.stet](snow_routes.stet) lists what a Stet program can use. It needs no files or clock.
+In your own project, run `stet add DIR county/snow_routes`, where DIR is this folder, and then:
 
 ```stet
-import ./county { County }
-import ./plan { Plan }
-import ./reports { Report }
+import county/snow_routes { County, Plan, Report }
 
 pub fn lanes_to_escalate(plan: Plan, reports: [Report], now: Moment) -> List<Text> {
   var county = County.new(plan)  // This may fail with a PlanError.
@@ -87,4 +86,5 @@ compiler can't prove safe are checked as the program runs, and would panic.
 | tests/model.tests | Compares one plan with a model that steps through each minute on each meter, and needs no rounding |
 | tests/counties.tests | Draws the random plans, and tries late, repeated and later reports on them |
 | tests/extremes.tests | Looks for a panic at the largest times, depths and distances |
+| test/add.sh | Adds the library to a new project, and runs a program that uses it |
 | test/season.py | Runs a winter of 2,000 roads and half a million reports through the built program, which takes it about a second |

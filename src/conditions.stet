@@ -51,7 +51,7 @@ pub data StretchStanding {
   waiting_since: Moment?,
 }
 
-pub spec fn StretchStanding.describes(self, setting: Setting, surface: Surface) -> Bool {
+internal spec fn StretchStanding.describes(self, setting: Setting, surface: Surface) -> Bool {
   opaque
 
   @plowed_at == surface.plowed_at
@@ -96,7 +96,7 @@ pub spec fn lane_needs_pass(setting: Setting, lane: Lane, at: Moment) -> Bool {
   any stretch in lane.stretches { needs_pass(setting, stretch.surface, at) }
 }
 
-pub spec fn LaneStanding.sums_up_its_stretches(self) -> Bool {
+internal spec fn LaneStanding.sums_up_its_stretches(self) -> Bool {
   opaque
 
   has_a_drift = any each in @stretches { each.drifted_at is not none }
@@ -108,7 +108,7 @@ pub spec fn LaneStanding.sums_up_its_stretches(self) -> Bool {
     and @salted_m == salted_m
 }
 
-pub spec fn LaneStanding.describes(self, setting: Setting, lane: Lane) -> Bool {
+internal spec fn LaneStanding.describes(self, setting: Setting, lane: Lane) -> Bool {
   opaque
 
   // A lane is clear just when none of it needs a pass.

@@ -1,12 +1,11 @@
-// The library's entry point. Make a County from a plan, give it reports in any order, and ask for
-// its standing at any moment.
+// Keeps a county's plan and reports, and works out its standing at any moment.
 part county_rules
 
 import json { Json }
 import ./conditions { LaneStanding, RoadStanding, Setting }
 import ./escalation { OverdueLane, has_waited_over, overdue_lanes }
 import ./periods { Timeline, covers }
-import ./plan { Network, Plan, Road, Route }
+import ./plan { Network, Plan, PlanError, Road, Route }
 import ./reports { Refusal, Report, Snowfall, Temperature }
 import ./road_log { Assessment, RoadLog }
 import ./roster { Roster }
@@ -24,7 +23,7 @@ type Ground { network: Network, zones: Map<Text, Weather>, roads: Map<Text, Road
   claim every name, log in @roads { @network.roads.get(name) == log.road }
   claim every name, _ in @network.roads { @roads.has(name) }
 
-pub fn County.new(plan: Plan) -> County {
+pub fn County.new(plan: Plan) -> County fails PlanError {
   // It starts with the plan, and with no snow, passes or drifts.
   claim if succeeds { identical(result.ground.network, Network.new(plan)) }
   claim if succeeds {
@@ -44,7 +43,7 @@ pub fn County.new(plan: Plan) -> County {
   County { ground: Ground { network, zones, roads }, rosters }
 }
 
-pub fn County.record(edit self, report: Report) {
+pub fn County.record(edit self, report: Report) fails Refusal {
   // A report is accepted just if it fits, and is then noted in its own place and no other.
   claim succeeds == (old self).accepts(report)
   claim if succeeds { @ground.has_gained(old @ground, report) }

@@ -19,7 +19,7 @@ pub spec fn has_waited_over(lane: LaneStanding, minutes: Int, now: Moment) -> Bo
 }
 
 // Whether an entry says all the right things about this lane.
-pub spec fn OverdueLane.describes(
+internal spec fn OverdueLane.describes(
   self,
   road: Road,
   class: Class,

@@ -19,7 +19,7 @@ pub data StormStanding {
 }
 
 // No two of these can hold at once, so a storm's times settle its verdict.
-pub spec fn StormStanding.has_right_verdict(self, now: Moment) -> Bool {
+internal spec fn StormStanding.has_right_verdict(self, now: Moment) -> Bool {
   due = @due_at else return @verdict is :snowing
   match @verdict {
     :snowing => false

@@ -7,6 +7,7 @@ import json
 import os
 import random
 import subprocess
+import tempfile
 from datetime import datetime, timedelta
 
 ROADS, ROUTES, ZONES, STORMS = 2000, 100, 10, 20
@@ -39,15 +40,16 @@ plan = {
                "route": f"t{road % ROUTES}", "length_m": 4000, "lanes": ["a", "b"]}
               for road in range(ROADS)],
 }
-with open("plan.json", "w") as file:
-    json.dump(plan, file)
 
 lines = [json.dumps(report) for storm in range(STORMS) for report in reports_for_storm(storm * WEEK)]
 lines.append(json.dumps({"type": "drift", "at": hour(STORMS * WEEK), "road": "r7", "lanes": ["b"]}))
 random.Random(1).shuffle(lines)
 
-command = [os.environ["PROGRAM"], "plan.json", "--json", "--at", hour(STORMS * WEEK + 3)]
-standing = json.loads(subprocess.check_output(command, input="\n".join(lines), text=True))
+with tempfile.NamedTemporaryFile("w") as plan_file:
+    json.dump(plan, plan_file)
+    plan_file.flush()
+    command = [os.environ["PROGRAM"], plan_file.name, "--json", "--at", hour(STORMS * WEEK + 3)]
+    standing = json.loads(subprocess.check_output(command, input="\n".join(lines), text=True))
 
 assert [(lane["road"], lane["lane"]) for lane in standing["overdue"]] == [("r7", "b")]
 assert standing["needing_supervisor"] == standing["overdue"]

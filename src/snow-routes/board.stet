@@ -1,5 +1,7 @@
 // Lays a standing out for a dispatcher to read.
-import snow_routes { LaneStanding, OverdueLane, RoadStanding, RouteStanding, Standing, StormStanding }
+import snow_routes {
+  LaneStanding, OverdueLane, RoadStanding, RouteStanding, Standing, StormStanding,
+}
 import time
 import unicode
 

@@ -1,6 +1,6 @@
 // These tests run the real main on a simulated machine.
-import server/scenarios { CommandResult, run_command }
 import snow_routes { Standing }
+import server/scenarios { CommandResult, run_command }
 import ../helpers { demo_plan, demo_plan_json, minute }
 
 const demo_reports: [u8] = embed "../../demo/storm.jsonl"
