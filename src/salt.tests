@@ -33,6 +33,17 @@ test "with no reading yet, salt gets the shortest lifetime" {
   expect SaltWear.new([], []).worn_at(minute(5)) == minute(5)
 }
 
+test "salt that would never wear away while it's mild keeps its share when it turns cold" {
+  rows = [
+    SaltLifetime { at_least_c: -4, minutes: each(9_999_999_999, Int.max_value()) },
+    SaltLifetime { at_least_c: -10, minutes: 120 },
+  ]
+  readings = [Reading { at: minute(0), celsius: 0 }, Reading { at: minute(1), celsius: -8 }]
+
+  // The mild minute used a little of it, which rounds to a microsecond of the two hours.
+  expect SaltWear.new(rows, readings).worn_at(minute(0)) == minute(121) - 1us
+}
+
 test "no table or readings make salt outlast the longest lifetime" (
   rows: List<SaltLifetime>,
   readings: List<Reading>,
