@@ -45,11 +45,23 @@ pub fn SaltWear.new(rows: [SaltLifetime], readings: [Reading]) -> SaltWear {
   SaltWear { initial: rows.map(row => row.minutes * 1m).min() else 0s, changes }
 }
 
+spec fn SaltWear.lifetime_when(self, at: Moment) -> Lifetime {
+  @changes.last_where(change => change.at <= at)?.lifetime else @initial
+}
+
 // Returns when salt is gone, supposing that the last reading holds. When the lifetime changes, the
 // salt keeps its share: half of four hours becomes half of two.
 pub fn SaltWear.worn_at(self, spread_at: Moment) -> Moment {
   claim never panics
   claim result >= spread_at
+
+  // It lasts for between the shortest and the longest of the lifetimes from when it was spread,
+  // less a microsecond of rounding for each change.
+  spec first = @lifetime_when(spread_at)
+  spec later = @changes.map(change => if change.at > spread_at { change.lifetime } else { first })
+  spec shortest = min(first, later.min() else first)
+  spec longest = max(first, later.max() else first)
+  claim spread_at + (shortest - @changes.size * 1us) <= result <= spread_at + longest
 
   // No thaw brings salt back once it has been too cold to work.
   claim every change in @changes {
