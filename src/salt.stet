@@ -1,4 +1,6 @@
 // Wears salt away at the rate that a zone's temperature sets.
+part proofs/salt
+
 import ./plan { SaltLifetime }
 import ./units { Celsius }
 
@@ -70,17 +72,37 @@ pub fn SaltWear.worn_at(self, spread_at: Moment) -> Moment {
 
   passed = @changes.partition_point(change => change.at <= spread_at)
   var lifetime = @changes[..passed].last()?.lifetime else @initial
-  var worn_at = spread_at + lifetime
-  for done, change in @changes[passed..] {
-    invariant every i in passed + done..@changes.size { worn_at - @changes[i].at <= lifetime }
 
-    if change.at >= worn_at { break }
-    left = (worn_at - change.at).micros()
-        .mul_div(change.lifetime.micros(), lifetime.micros(), :down)
-      else panic("salt that's left is a share of a lifetime")
-    worn_at = change.at + left * 1us
+  // This keeps the time that's left, since a long lifetime can end after the last Moment.
+  var since = spread_at, left: Duration = lifetime
+  for done, change in @changes[passed..] {
+    invariant 0s <= left <= lifetime and shortest <= lifetime <= longest
+    invariant since == if done == 0 { spread_at } else { @changes[passed + done - 1].at }
+
+    // It has at least the share that the shortest would leave, and at most the longest's.
+    invariant is_at_least(left, lifetime, shortest, (since - spread_at).micros() + done)
+    invariant is_at_most(left, lifetime, longest, (since - spread_at).micros())
+
+    used = change.at - since
+    if used >= left { break }
+    kept = same_share(left - used, lifetime, change.lifetime)
+    spec age = (since - spread_at).micros()
+    proof stays_at_least(left, used, lifetime, kept, change.lifetime, shortest, age + done)
+    proof stays_at_most(left, used, lifetime, kept, change.lifetime, longest, age)
+
+    left = kept
+    since = change.at
     lifetime = change.lifetime
   }
 
-  worn_at
+  since + left
+}
+
+fn same_share(left: Duration, from: Lifetime, to: Lifetime) -> Duration {
+  require 0s < left <= from
+  claim 0s <= result <= to and is_same_share(left, from, result, to)
+
+  kept = left.micros().mul_div(to.micros(), from.micros(), :down)
+    else panic("salt that's left is a share of a lifetime")
+  kept * 1us
 }
