@@ -7,7 +7,12 @@ pub type Depth = i128
 
 const depth_per_hundredth_mm: Depth = 10_000_000_000
 
-pub fn depth_of(amount: Millimeters) -> Depth { amount.units * depth_per_hundredth_mm }
+pub fn depth_of(amount: Millimeters) -> Depth {
+  // Snow is shown as the depth that was reported.
+  claim millimeters_of(result).units == amount.units
+
+  amount.units * depth_per_hundredth_mm
+}
 
 // A sum of snowfalls, which may be more than any one of them can be.
 pub type TotalMillimeters = Decimal(2)
