@@ -68,13 +68,13 @@ whatever order they arrived, and the standing is proved against that.
 
 | Proved | Where the proof stops, and tests take over |
 |-|-|
-| A report is accepted just if the county has its place, it fits the road, and it clashes with no earlier snowfall or handover. One that's refused changes nothing. | Which plans are refused, that the county has a place for just the plan's zones and routes, and the reason that a refusal gives |
+| A report is accepted just if the plan has its place, it fits the road, and it clashes with no earlier snowfall or handover. One that's refused changes nothing. | Which plans are refused, and the reason that a refusal gives |
 | A pass or a drift is noted at its own time, on just its own road, lanes and stretch, and all that was noted before is kept. A pass plows just if its blade was down, and salts just if it spread salt. | |
 | Every meter of every lane shows its last plowing, its first drift since, and the snow that has fallen in its zone since. The order of the passes and drifts doesn't matter, nor do repeats or later ones. Each snowfall counts once, at an even rate. | That the whole standing is the same in any order, down to where the stretches are cut |
-| Salt counts only where a truck spread it and no plow has been since, and until the time that it's found to wear away. | Finding that time from the zone's temperatures. Just two steps of it are proved: a temperature gets the right row of the table, and salt doesn't outlast a later lifetime of zero. |
+| Salt counts only where a truck spread it and no plow has been since, and until the time that it's found to wear away. | Finding that time from the zone's temperatures. Just some steps of it are proved: a temperature gets the right row of the table, salt lasts for between the shortest and the longest of its lifetimes (less rounding), and it doesn't outlast a later lifetime of zero. |
 | A road is clear just when no meter of any lane has a drift, or snow that reaches its class's plowing depth. A lane's wait runs from when the first of those meters got that way. A drift reopens a road until all of it is plowed, and a raised blade clears nothing. | |
 | The county lists every lane that has waited longer than its own class allows, and no other, with when it began to wait and when it was due, earliest due first. Each needs a supervisor just if it has waited longer than that time too. | The order of lanes that were due at the same moment |
-| A handover changes nothing that the roads' standings and the two lists are worked out from. | Which truck is shown, and that a handover leaves the storms that are found alone |
+| Each route is shown with the truck of its latest handover so far. A handover changes nothing that the roads' standings and the two lists are worked out from. | That a handover leaves the storms that are found alone |
 | After each storm that's found, a route is first clear at the first moment when all its roads were. It's due by its own target, and its verdict follows from those times. No pass or drift changes whether a road was clear before it. | Finding a route's storms, and whether one may resume. Joining snowfalls into storms is proved, but not giving that step the route's own snowfalls and the plan's gap, or showing each storm that it finds. |
 
 All that the command reads and prints is only tested. Overflows, indexes and lookups by name that the

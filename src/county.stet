@@ -24,7 +24,7 @@ type Ground { network: Network, zones: Map<Text, Weather>, roads: Map<Text, Road
   claim every name, _ in @network.roads { @roads.has(name) }
 
 pub fn County.new(plan: Plan) -> County fails PlanError {
-  // It starts with the plan, and with no snow, passes or drifts.
+  // It starts with the plan, and with no snow, passes, drifts or handovers.
   claim if succeeds { identical(result.ground.network, Network.new(plan)) }
   claim if succeeds {
     every _, weather in result.ground.zones { weather.noted_falls().is_empty() }
@@ -33,6 +33,18 @@ pub fn County.new(plan: Plan) -> County fails PlanError {
   claim if succeeds {
     every road in plan.roads {
       result.ground.roads.get(road.name) is some(log) and log.road == road and log.is_empty()
+    }
+  }
+
+  claim if succeeds {
+    every _, roster in result.rosters { roster.is_empty() }
+  }
+
+  // It has a place for just the plan's zones and routes.
+  claim if succeeds {
+    every name: Text {
+      result.ground.zones.has(name) == (any zone in plan.zones { zone == name })
+        and result.rosters.has(name) == any route in plan.routes { route.name == name }
     }
   }
 
@@ -47,6 +59,7 @@ pub fn County.record(edit self, report: Report) fails Refusal {
   // A report is accepted just if it fits, and is then noted in its own place and no other.
   claim succeeds == (old self).accepts(report)
   claim if succeeds { @ground.has_gained(old @ground, report) }
+  claim if succeeds { rosters_have_gained(old @rosters, @rosters, report) }
 
   // A report that's refused changes nothing.
   claim if fails { identical(self, old self) }
@@ -104,6 +117,9 @@ pub fn County.standing(self, now: Moment) -> Standing {
   // After each storm that was found, a route is first clear when all its roads first were.
   claim @ground.judges_every_route(result.routes, now)
 
+  // Each route is shown with the truck that it was last handed to.
+  claim @shows_every_truck(result.routes, now)
+
   // The waits depend on the ground alone.
   claim result.roads == @ground.assess_roads(now).map(road => road.standing)
   claim result.overdue == @ground.list_overdue(result.roads, now)
@@ -120,6 +136,7 @@ pub fn County.standing(self, now: Moment) -> Standing {
 fn County.judge_routes(self, assessments: [Assessment], now: Moment) -> List<RouteStanding> {
   proved require @ground.assesses_every_road(assessments, now)
   claim @ground.judges_every_route(result, now)
+  claim @shows_every_truck(result, now)
 
   by_route = @ground.group_by_route(assessments)
   @ground.network.routes.map((name, route) => {

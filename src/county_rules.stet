@@ -20,6 +20,7 @@ spec fn fall_of(snowfall: Snowfall) -> Fall {
 // Whether this is the ground that it `was`, with just this report added.
 spec fn Ground.has_gained(self, was: Ground, report: Report) -> Bool {
   identical(@network, was.network)
+    and @zones.size == was.zones.size
     and (every name, before in was.zones {
       @zones.get(name) is some(after) and zone_has_gained(name, before, after, report)
     })
@@ -42,6 +43,26 @@ spec fn road_has_gained(name: Str, before: RoadLog, after: RoadLog, report: Repo
     :pass(pass) if pass.road == name => after.has_gained_pass(before, pass)
     :drift(drift) if drift.road == name => after.has_gained_drift(before, drift)
     else => identical(after, before)
+  }
+}
+
+spec fn rosters_have_gained(
+  was: Map<Text, Roster>,
+  rosters: Map<Text, Roster>,
+  report: Report,
+) -> Bool {
+  rosters.size == was.size and every name, before in was {
+    rosters.get(name) is some(after) and match report {
+      :handover(handover) if handover.route == name =>
+        after.has_gained(before, handover.truck, handover.at)
+      else => identical(after, before)
+    }
+  }
+}
+
+spec fn County.shows_every_truck(self, routes: [RouteStanding], now: Moment) -> Bool {
+  every route in routes {
+    @rosters.get(route.name) is some(roster) and roster.is_latest(route.truck, now)
   }
 }
 
