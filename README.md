@@ -74,8 +74,8 @@ whatever order they arrived, and the standing is proved against that.
 | Salt counts only where a truck spread it and no plow has been since, and until the time that it's found to wear away. | Finding that time from the zone's temperatures. Just some steps of it are proved: a temperature gets the right row of the table, salt lasts for between the shortest and the longest of its lifetimes (less rounding), and it doesn't outlast a later lifetime of zero. |
 | A road is clear just when no meter of any lane has a drift, or snow that reaches its class's plowing depth. A lane's wait runs from when the first of those meters got that way. A drift reopens a road until all of it is plowed, and a raised blade clears nothing. | |
 | The county lists every lane that has waited longer than its own class allows, and no other, with when it began to wait and when it was due, earliest due first. Each needs a supervisor just if it has waited longer than that time too. | The order of lanes that were due at the same moment |
-| Each route is shown with the truck of its latest handover so far. A handover changes nothing that the roads' standings and the two lists are worked out from. | That a handover leaves the storms that are found alone |
-| After each storm that's found, a route is first clear at the first moment when all its roads were. It's due by its own target, and its verdict follows from those times. No pass or drift changes whether a road was clear before it. | Finding a route's storms, and whether one may resume. Joining snowfalls into storms is proved, but not giving that step the route's own snowfalls and the plan's gap, or showing each storm that it finds. |
+| Each route is shown with the truck of its latest handover so far. A handover changes nothing that the roads' standings, the two lists and the storms are worked out from. | |
+| A route's storms are the snowfalls in its own roads' zones, joined across just the lulls that are no longer than the plan's gap. After each, the route is first clear at the first moment when all its roads were. It's due by its own target, and its verdict follows from those times. No pass or drift changes whether a road was clear before it. | |
 
 All that the command reads and prints is only tested. Overflows, indexes and lookups by name that the
 compiler can't prove safe are checked as the program runs, and would panic.

@@ -11,7 +11,7 @@ import ./road_log { Assessment, RoadLog }
 import ./roster { Roster }
 import ./salt { Reading, SaltWear }
 import ./snow { Accumulation, Fall }
-import ./storms { RouteRecord, StormStanding, find_storms }
+import ./storms { RouteRecord, StormStanding, find_storms, shows_storms }
 import ./weather { Weather }
 
 pub type County { ground: Ground, rosters: Map<Text, Roster> }
@@ -114,7 +114,7 @@ pub fn County.standing(self, now: Moment) -> Standing {
 
   claim @ground.lists_just_the_overdue(result.overdue, result.roads, now)
 
-  // After each storm that was found, a route is first clear when all its roads first were.
+  // A route has the storms of its own zones, and is first clear when all its roads first were.
   claim @ground.judges_every_route(result.routes, now)
 
   // Each route is shown with the truck that it was last handed to.
@@ -184,16 +184,11 @@ fn Ground.judge_storms(
   roads: [Assessment],
   now: Moment,
 ) -> List<StormStanding> {
-  proved require @has_route_waits(route, roads, now)
+  proved require @has_route_waits(route, roads, now) and @has_route_zones(route, roads)
+  claim @has_its_storms(route, result, now)
   claim every storm in result {
     @has_right_times(route, storm, now) and storm.has_right_verdict(now)
   }
-
-  zone_names = Set<Text>.of(roads.map(road => @network.road_named(road.standing.name).zone))
-  falls = zone_names.keys().flat_map(name => {
-    weather = @zones.get(name) else panic("Network.new checked each road's zone")
-    weather.falls()
-  })
 
   record = RouteRecord {
     target: route.after_storm_minutes * 1m,
@@ -206,7 +201,28 @@ fn Ground.judge_storms(
     covers(record.waits.periods, at) == any road in roads { covers(road.waits, at) }
   }
 
-  find_storms(falls, @network.storm_gap, now).map(storm => record.judge(storm))
+  falls = @falls_in(@zones_of(roads))
+  prove @has_route_falls(route, falls)
+  storms = find_storms(falls, @network.storm_gap, now).map(storm => record.judge(storm))
+  prove shows_storms(storms, falls, @network.storm_gap, now)
+  storms
+}
+
+fn Ground.zones_of(self, roads: [Assessment]) -> List<Text> {
+  claim every zone: Text { result.has(zone) == @has_a_road_in(roads, zone) }
+
+  Set<Text>.of(roads.map(road => @network.road_named(road.standing.name).zone)).keys()
+}
+
+fn Ground.falls_in(self, zone_names: [Text]) -> List<Fall> {
+  claim every fall: Fall {
+    result.has(fall) == any zone in zone_names { @fell_in(zone, fall) }
+  }
+
+  zone_names.flat_map(name => {
+    weather = @zones.get(name) else panic("Network.new checked each road's zone")
+    weather.falls()
+  })
 }
 
 // What a zone's weather does to its roads.

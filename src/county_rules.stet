@@ -156,11 +156,55 @@ spec fn Ground.has_right_times(self, route: Route, storm: StormStanding, now: Mo
   storm.due_at == ended_at + route.after_storm_minutes * 1m and was_clear_then and is_the_first
 }
 
+// Whether these are just the snowfalls in the zones that a route's roads are in.
+spec fn Ground.has_route_falls(self, route: Route, falls: [Fall]) -> Bool {
+  opaque
+
+  every fall: Fall {
+    falls.has(fall) == any zone: Text { @runs_through(route, zone) and @fell_in(zone, fall) }
+  }
+}
+
+spec fn Ground.fell_in(self, zone: Str, fall: Fall) -> Bool {
+  opaque
+
+  @zones.get(zone) is some(weather) and weather.noted_falls().has(fall)
+}
+
+// Whether these are just the storms that a route's snowfalls make, when joined by the plan's gap.
+spec fn Ground.has_its_storms(self, route: Route, shown: [StormStanding], now: Moment) -> Bool {
+  opaque
+
+  any falls: List<Fall> {
+    @has_route_falls(route, falls) and shows_storms(shown, falls, @network.storm_gap, now)
+  }
+}
+
+spec fn Ground.has_a_road_in(self, roads: [Assessment], zone: Str) -> Bool {
+  opaque
+
+  any road in roads {
+    @network.roads.get(road.standing.name) is some(each) and each.zone == zone
+  }
+}
+
+spec fn Ground.runs_through(self, route: Route, zone: Str) -> Bool {
+  opaque
+
+  any _, log in @roads { log.road.route == route.name and log.road.zone == zone }
+}
+
+spec fn Ground.has_route_zones(self, route: Route, roads: [Assessment]) -> Bool {
+  every zone: Text { @has_a_road_in(roads, zone) == @runs_through(route, zone) }
+}
+
 spec fn Ground.judges_every_route(self, routes: [RouteStanding], now: Moment) -> Bool {
   routes.size == @network.routes.size and every i, entry in @network.routes.entry_list() {
-    routes[i].name == entry.key and every storm in routes[i].storms {
-      @has_right_times(entry.value, storm, now) and storm.has_right_verdict(now)
-    }
+    routes[i].name == entry.key
+      and @has_its_storms(entry.value, routes[i].storms, now)
+      and every storm in routes[i].storms {
+        @has_right_times(entry.value, storm, now) and storm.has_right_verdict(now)
+      }
   }
 }
 
@@ -194,6 +238,7 @@ proof fn gathers_the_waits(
 ) {
   require ground.assesses_every_road(all, now), ground.has_just_the_route(group, all, route.name)
   claim ground.has_route_waits(route, group, now)
+  claim ground.has_route_zones(route, group)
 
   prove every i, entry in ground.roads.entry_list() {
     ground.is_on(route.name, all[i]) == (entry.value.road.route == route.name)

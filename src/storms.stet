@@ -30,11 +30,32 @@ internal spec fn StormStanding.has_right_verdict(self, now: Moment) -> Bool {
   }
 }
 
+spec fn StormStanding.shows(self, storm: Period, gap: Duration, now: Moment) -> Bool {
+  has_ended = storm.last <= now
+  @started_at == storm.first
+    and @ended_at == (if has_ended { some(storm.last) } else { none })
+    and @may_resume == (has_ended and now - storm.last <= gap)
+}
+
 // The periods in which snow fell, of those that had started by `now`.
 spec fn snowy_periods(falls: [Fall], now: Moment) -> [Period] {
   falls
     .filter(fall => fall.amount != 0 and fall.from < now)
     .map(fall => Period { first: fall.from, last: fall.to })
+}
+
+// Whether these show each of the storms that the falls make, in order, and no other.
+pub spec fn shows_storms(
+  shown: [StormStanding],
+  falls: [Fall],
+  gap: Duration,
+  now: Moment,
+) -> Bool {
+  any storms: List<Period> {
+    joins(storms, snowy_periods(falls, now), gap)
+      and shown.size == storms.size
+      and every i, storm in storms { shown[i].shows(storm, gap, now) }
+  }
 }
 
 // Returns the storms that have started by `now`.
@@ -65,10 +86,8 @@ pub fn RouteRecord.judge(self, storm: Period) -> StormStanding {
   // The target runs from the storm's end, and not before it has ended.
   spec has_ended = storm.last <= @now
   spec due = storm.last + @target
-  claim result.started_at == storm.first
-  claim result.ended_at == if has_ended { some(storm.last) } else { none }
+  claim result.shows(storm, @storm_gap, @now)
   claim result.due_at == if has_ended { some(due) } else { none }
-  claim result.may_resume == (has_ended and @now - storm.last <= @storm_gap)
   claim result.has_right_verdict(@now)
 
   if @now < storm.last {
