@@ -68,7 +68,7 @@ whatever order they arrived, and the standing is proved against that.
 
 | Proved | Where the proof stops, and tests take over |
 |-|-|
-| A report is accepted just if the plan has its place, it fits the road, and it clashes with no earlier snowfall or handover. One that's refused changes nothing. | Which plans are refused, and the reason that a refusal gives |
+| A plan is accepted just if it lists nothing twice, and has the class, zone and route of each road. A report is accepted just if the plan has its place, it fits the road, and it clashes with no earlier snowfall or handover. One that's refused changes nothing. | The reason that a refusal gives |
 | A pass or a drift is noted at its own time, on just its own road, lanes and stretch, and all that was noted before is kept. A pass plows just if its blade was down, and salts just if it spread salt. | |
 | Every meter of every lane shows its last plowing, its first drift since, and the snow that has fallen in its zone since. The order of the passes and drifts doesn't matter, nor do repeats or later ones. Each snowfall counts once, at an even rate. | That the whole standing is the same in any order, down to where the stretches are cut |
 | Salt counts only where a truck spread it and no plow has been since, and until the time that it's found to wear away. | Finding that time from the zone's temperatures. Just some steps of it are proved: a temperature gets the right row of the table, salt lasts for between the shortest and the longest of its lifetimes (less rounding), and it doesn't outlast a later lifetime of zero. |

@@ -5,7 +5,7 @@ import json { Json }
 import ./conditions { LaneStanding, RoadStanding, Setting }
 import ./escalation { OverdueLane, has_waited_over, overdue_lanes }
 import ./periods { Timeline, covers }
-import ./plan { Network, Plan, PlanError, Road, Route }
+import ./plan { Network, Plan, PlanError, Road, Route, is_consistent }
 import ./reports { Refusal, Report, Snowfall, Temperature }
 import ./road_log { Assessment, RoadLog }
 import ./roster { Roster }
@@ -24,6 +24,8 @@ type Ground { network: Network, zones: Map<Text, Weather>, roads: Map<Text, Road
   claim every name, _ in @network.roads { @roads.has(name) }
 
 pub fn County.new(plan: Plan) -> County fails PlanError {
+  claim succeeds == is_consistent(plan)
+
   // It starts with the plan, and with no snow, passes, drifts or handovers.
   claim if succeeds { identical(result.ground.network, Network.new(plan)) }
   claim if succeeds {

@@ -66,7 +66,32 @@ pub type Network {
   claim every name, route in @routes { route.name == name }
   claim every name, road in @roads { road.name == name }
 
+spec fn are_distinct(names: [Text]) -> Bool {
+  every j in 0..names.size {
+    every i in 0..j { names[i] != names[j] }
+  }
+}
+
+// Whether nothing is listed twice, and the plan has all that its roads name.
+pub spec fn is_consistent(plan: Plan) -> Bool {
+  opaque
+
+  are_distinct(plan.classes.map(class => class.name))
+    and are_distinct(plan.salt_lifetimes.map(row => row.at_least_c.text()))
+    and are_distinct(plan.zones)
+    and are_distinct(plan.routes.map(route => route.name))
+    and are_distinct(plan.roads.map(road => road.name))
+    and every road in plan.roads {
+      are_distinct(road.lanes)
+        and (any class in plan.classes { class.name == road.class })
+        and plan.zones.has(road.zone)
+        and any route in plan.routes { route.name == road.route }
+    }
+}
+
 pub fn Network.new(plan: Plan) -> Network {
+  claim succeeds == is_consistent(plan)
+
   // Nothing in the plan is lost, or hidden by something else of the same name.
   claim if succeeds {
     (every class in plan.classes { result.classes.get(class.name) == class })
@@ -115,9 +140,7 @@ fn check_unique(kind: Str, names: [Text]) {
 }
 
 fn first_repeat(names: [Text]) -> Text? {
-  claim (result is none) == every j in 0..names.size {
-    every i in 0..j { names[i] != names[j] }
-  }
+  claim (result is none) == are_distinct(names)
 
   var seen = Set<Text>()
   for done, name in names {
