@@ -81,6 +81,11 @@ pub fn Weather.add_reading(edit self, reading: Reading) {
 }
 
 pub fn Weather.readings_until(self, now: Moment) -> List<Reading> {
+  // It has each reading so far, and no other.
+  claim every reading: Reading {
+    result.has(reading) == (reading.at <= now and @temperatures.get(reading.at) == reading.celsius)
+  }
+
   claim every i in 0..result.size {
     every j in i..result.size { result[i].at <= result[j].at }
   }
