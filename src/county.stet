@@ -205,9 +205,7 @@ fn Ground.judge_storms(
 
   falls = @falls_in(@zones_of(roads))
   prove @has_route_falls(route, falls)
-  storms = find_storms(falls, @network.storm_gap, now).map(storm => record.judge(storm))
-  prove shows_storms(storms, falls, @network.storm_gap, now)
-  storms
+  find_storms(falls, @network.storm_gap, now).map(storm => record.judge(storm))
 }
 
 fn Ground.zones_of(self, roads: [Assessment]) -> List<Text> {

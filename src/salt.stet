@@ -79,8 +79,10 @@ pub fn SaltWear.worn_at(self, spread_at: Moment) -> Moment {
     invariant 0s <= left <= lifetime and shortest <= lifetime <= longest
     invariant since == if done == 0 { spread_at } else { @changes[passed + done - 1].at }
 
-    // It has at least the share that the shortest would leave, and at most the longest's.
+    // It has at least the share that the shortest would leave.
     invariant is_at_least(left, lifetime, shortest, (since - spread_at).micros() + done)
+
+    // And it has at most the share that the longest would.
     invariant is_at_most(left, lifetime, longest, (since - spread_at).micros())
 
     used = change.at - since

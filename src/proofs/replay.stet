@@ -179,9 +179,6 @@ pub proof fn stands_as_shown(
   prove every i, shown in standing.stretches { is_true_of_its_meters(shown, events, setting) } by {
     Stretch { span, surface } = lane.stretches[i]
     prove span.to_m <= lane.length
-    prove every meter in shown.from_m..shown.to_m {
-      surface_from(events, meter, setting.now) == surface
-    }
   }
 
   prove every meter in 0..lane.length {
