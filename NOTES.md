@@ -3,12 +3,19 @@
 ## Open questions about the spec
 - **Does salt melt snow?** The spec gives salt a lifetime and no melting rate. So salt takes nothing
   off the snow estimate, and never makes a lane clear or stops its wait. Only a blade does.
+- **Does a thaw melt snow?** The spec doesn't say so, and here it doesn't. So 49 mm that was never
+  plowed in November, and 1 mm in January, make a 50 mm lane overdue, however warm it was between.
+  The alternative is a melting rate in the plan, or a report that a road is bare.
 - **When does a lane start waiting?** We take it to be when the snow on some stretch of it reaches
   its class's plowing depth, or when a drift is reported there, and not when it was last plowed.
 - **When is a storm over?** Nobody reports that, so it's worked out for each route from the snowfall
   in its zones. Snow that resumes within the plan's storm gap is the same storm, and the route's
   after-storm target then starts again. Time with no snowfall report counts as dry, so a late
   report can change an earlier answer.
+- **Should a flurry restart a target that was already missed?** It does, since any snow within the
+  gap prolongs the storm. A route that was due at 10:00 and clear at 11:00 goes from "met late" to
+  "met" if 0.01 mm falls at 11:55. The alternative is a least depth that counts, or to begin a new
+  storm once the target is due. A gap no longer than the route's target avoids it today.
 - **What is an after-storm target?** We take it to be that all of a route's roads are clear at once,
   within a time that the route sets. Clear means below the class's plowing depth and not bare
   pavement, so after a light storm a route can meet its target with no pass.

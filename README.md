@@ -18,8 +18,9 @@ That prints [demo/standing.txt](demo/standing.txt), which begins:
     Ridge Rd  south  hills  T3     5h 00m  4h 00m
 
 Without `--at` it shows the present, and without a file of reports it reads standard input. `--json`
-gives exact times, and every stretch of every lane. It exits with 1 if the plan or a report is
-refused, naming each bad line, and with 2 for a bad option or a file that it can't read.
+gives exact times and every stretch of every lane, and leaves out a field that has no value. It
+exits with 1 if the plan or a report is refused, naming each bad line, with 2 for a bad option or a
+file that it can't read, and with 101 if it can't write its output.
 
 **The plan** is JSON, as in [demo/plan.json](demo/plan.json).
 
