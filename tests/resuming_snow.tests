@@ -1,0 +1,103 @@
+// Tries snow that resumes, on the demo's plan: town's target is 3 hours, hills' is 4, and the storm
+// gap is 6. Each day begins with 60 mm in the valley, from 00:00 to 06:00.
+import snow_routes { Millimeters, Plan, Report, Snowfall, Standing, StormStanding, Verdict }
+import /src/helpers { demo_plan, minute, plowing }
+import /src/snow-routes/board
+import ./counties { Case }
+
+fn at(hours: Int, minutes: Int = 0) -> Moment { minute(60 * hours + minutes) }
+
+fn snow(from: Moment, to: Moment, mm: Millimeters, zone: Str = "valley") -> List<Report> {
+  [:snowfall(Snowfall { zone, from, to, mm })]
+}
+
+fn town_plowed(hours: Int) -> List<Report> {
+  [
+    :pass(plowing(60 * hours, "Main St", ["east", "west"], 0, 4000)),
+    :pass(plowing(60 * hours, "Mill Ln", ["both"], 0, 900)),
+  ]
+}
+
+fn standing(reports: [Report], now: Moment, plan: Plan = demo_plan()) -> Standing {
+  Case { plan, reports: snow(at(0), at(6), 60) + reports, now }.standing()
+}
+
+fn town_storms(reports: [Report], now: Moment) -> List<StormStanding> {
+  standing(reports, now).routes[0].storms
+}
+
+fn storm(
+  started_at: Moment,
+  ended_at: Moment,
+  due_at: Moment,
+  verdict: Verdict,
+  first_clear_at: Moment? = none,
+  may_resume: Bool = false,
+) -> StormStanding {
+  StormStanding { started_at, ended_at, due_at, first_clear_at, verdict, may_resume }
+}
+
+test "a flurry after the target was due doesn't erase that it was met late" {
+  expect town_storms(town_plowed(11) + snow(at(11, 30), at(11, 45), 0.01), at(18)) == [
+    storm(at(0), at(6), at(9), :met_late, first_clear_at: at(11)),
+    storm(at(11, 30), at(11, 45), at(14, 45), :met, first_clear_at: at(11, 45)),
+  ]
+}
+
+test "a target stays missed through the next storm, and is met late once the route is clear" {
+  reports = snow(at(10), at(12), 30) + town_plowed(13)
+  expect town_storms(reports, at(11)) == [
+    storm(at(0), at(6), at(9), :missed),
+    StormStanding { started_at: at(10), verdict: :snowing },
+  ]
+  expect town_storms(reports, at(13, 30)) == [
+    storm(at(0), at(6), at(9), :met_late, first_clear_at: at(13)),
+    storm(at(10), at(12), at(15), :met, first_clear_at: at(13), may_resume: true),
+  ]
+}
+
+test "snow that resumes just as the target is due is the same storm" {
+  expect town_storms(snow(at(9), at(9, 30), 5), at(10))
+    == [storm(at(0), at(9, 30), at(12, 30), :pending, may_resume: true)]
+}
+
+test "snow that resumes just after the target was due is a new storm" {
+  resumed_at = at(9) + each(1s, 1us)
+  expect town_storms(snow(resumed_at, at(9, 30), 5), at(10)) == [
+    storm(at(0), at(6), at(9), :missed),
+    storm(resumed_at, at(9, 30), at(12, 30), :pending, may_resume: true),
+  ]
+}
+
+test "the board says that snow may resume only until the target is due" {
+  times = "2027-01-07 06:00  2027-01-07 09:00  2027-01-07 07:00"
+  expect board.render(standing(town_plowed(7), at(9)))
+    .contains("{times}  met (unless snow resumes)\n")
+  expect board.render(standing(town_plowed(7), at(9) + 1s)).contains("{times}  met\n")
+}
+
+test "each route divides the snowfall by its own target" {
+  reports = snow(at(0), at(6), 60, "ridge")
+    + snow(at(9, 30), at(10), 5, "ridge")
+    + snow(at(9, 30), at(10), 5)
+  routes = standing(reports, at(11)).routes
+  expect routes[0].storms == [
+    storm(at(0), at(6), at(9), :missed),
+    storm(at(9, 30), at(10), at(13), :pending, may_resume: true),
+  ]
+  expect routes[1].storms == [storm(at(0), at(10), at(14), :pending, may_resume: true)]
+}
+
+test "a storm gap that's shorter than the target still ends a storm" {
+  plan = Plan { ..demo_plan(), storm_gap_minutes: 60 }
+  expect standing(snow(at(7, 30), at(8), 5), at(8, 30), plan).routes[0].storms == [
+    storm(at(0), at(6), at(9), :pending),
+    storm(at(7, 30), at(8), at(11), :pending, may_resume: true),
+  ]
+}
+
+test "a late report of snow that began by the due time still prolongs the storm" {
+  reports = town_plowed(11) + snow(at(11, 30), at(11, 45), 0.01) + snow(at(8), at(9), 5)
+  expect town_storms(reports, at(18))
+    == [storm(at(0), at(11, 45), at(14, 45), :met, first_clear_at: at(11, 45))]
+}
