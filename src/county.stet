@@ -1,5 +1,5 @@
 // Keeps a county's plan and reports, and works out its standing at any moment.
-part county_rules
+part county_rules, route_rules
 
 import json { Json }
 import ./conditions { LaneStanding, RoadStanding, Setting }

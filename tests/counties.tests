@@ -191,3 +191,27 @@ test "once a storm is over and its route has been clear, nothing later changes t
     }
   }
 }
+
+fn Case.with_snow_begun_by(self, cutoff: Moment) -> Case {
+  reports = @reports.filter(report => not (report is :snowfall(fall) and fall.from > cutoff))
+  Case { ..self, reports }
+}
+
+test "snow that begins after a target was due neither moves it nor erases a miss" (seed: u64) {
+  var rng = random.new(seed)
+  case = random_case(edit rng)
+
+  // Each moment's storms are found without the snow still to come, and then again with it.
+  for now in distinct_moments(edit rng, 24) {
+    before = Case { ..case.with_snow_begun_by(now), now }.standing()
+    after = Case { ..case, now: now + 3 * random_minutes(edit rng) * 1m }.standing()
+    for i, route in before.routes {
+      for j, storm in route.storms {
+        if not (storm.due_at is some(due) and due < now) { continue }
+        kept = after.routes[i].storms[j]
+        expect (kept.ended_at, kept.due_at) == (storm.ended_at, storm.due_at)
+        if storm.verdict is :missed | :met_late { expect kept.verdict is :missed | :met_late }
+      }
+    }
+  }
+}
