@@ -1,24 +1,7 @@
 # Notes
 
 ## Open questions about the spec
-- **Does salt melt snow?** The spec gives salt a lifetime and no melting rate. So salt takes nothing
-  off the snow estimate, and never makes a lane clear or stops its wait. Only a blade does.
-- **Does a thaw melt snow?** The spec doesn't say so, and here it doesn't. So 49 mm that was never
-  plowed in November, and 1 mm in January, make a 50 mm lane overdue, however warm it was between.
-  The alternative is a melting rate in the plan, or a report that a road is bare.
-- **When does a lane start waiting?** We take it to be when the snow on some stretch of it reaches
-  its class's plowing depth, or when a drift is reported there, and not when it was last plowed.
-- **When is a storm over?** Nobody reports that, so it's worked out for each route from the snowfall
-  in its zones. Snow that resumes within the plan's storm gap is the same storm, and the route's
-  after-storm target then starts again. Time with no snowfall report counts as dry, so a late
-  report can change an earlier answer.
-- **Should a flurry restart a target that was already missed?** It does, since any snow within the
-  gap prolongs the storm. A route that was due at 10:00 and clear at 11:00 goes from "met late" to
-  "met" if 0.01 mm falls at 11:55. The alternative is a least depth that counts, or to begin a new
-  storm once the target is due. A gap no longer than the route's target avoids it today.
-- **What is an after-storm target?** We take it to be that all of a route's roads are clear at once,
-  within a time that the route sets. Clear means below the class's plowing depth and not bare
-  pavement, so after a light storm a route can meet its target with no pass.
+None.
 
 ## Rules that must always hold
 1. A pass counts only for the lanes and stretches that it covered with the blade down.
@@ -30,8 +13,27 @@
    A later drift or a later storm doesn't take that away.
 7. Reports that arrive late, out of order or twice give the same standing. One that contradicts
    another is refused if the two can't both count.
+8. Snow that begins after a route's target was due never changes that storm's end or due time, and
+   never turns "missed" or "met late" into "met", "pending" or "snowing".
 
 ## Other rules
+- Neither salt nor a thaw melts snow in the estimate, since a guessed melting rate could call a road
+  clear when it isn't. Only a blade makes a lane clear, or stops its wait.
+- A lane starts waiting when some stretch of it reaches its class's plowing depth, or has a drift.
+- Time with no snowfall report counts as dry.
+- A route's after-storm target is that all of its roads are clear at once. Clear means no drift, and
+  snow below the plowing depth, and not bare pavement. So a light storm's target can be met with no
+  pass.
+- A route's storms are worked out from the snowfall in its zones. Snow that resumes is part of its
+  last storm only if the lull is no longer than the plan's storm gap, and no longer than the route's
+  own target. Otherwise it begins a new storm, however little falls. So snow that resumes exactly
+  when the target is due is the same storm, if the gap allows it.
+- When a new storm begins, the earlier one keeps its end and its due time. If it's missed, it stays
+  so until the route is first clear, and is then met late.
+- A storm that has ended may resume, and the board says "unless snow resumes", just while snow
+  starting at that moment would be the same storm. One that's still snowing doesn't say so.
+- What counts is when snow fell, and not when its report arrived. A late report of snow that began
+  by the due time still prolongs the storm, if the gap allows it, and so can change its verdict.
 - Snow falls at an even rate over its report's period. A zone's periods can't overlap, apart from an
   exact repeat, since the same snow could be counted twice.
 - A plow doesn't remove salt or a drift from the same moment, so salt spread behind a blade stays.

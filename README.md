@@ -31,7 +31,7 @@ file that it can't read, and with 101 if it can't write its output.
 | `zones` | The areas that weather is reported for |
 | `routes` | How soon after a storm all of a route's roads should be clear |
 | `roads` | Each road's class, zone, route, length and lanes |
-| `storm_gap_minutes` | The longest lull within one storm, which is 360 if it's left out |
+| `storm_gap_minutes` | The longest lull within one storm, which is 360 if it's left out. A route whose target is shorter goes by that, so snow that begins after its target was due is a new storm |
 
 **The reports** are a JSON object on each line, in any order, as in [demo/storm.jsonl](demo/storm.jsonl).
 

@@ -205,7 +205,7 @@ fn Ground.judge_storms(
 
   falls = @falls_in(@zones_of(roads))
   prove @has_route_falls(route, falls)
-  find_storms(falls, @network.storm_gap, now).map(storm => record.judge(storm))
+  find_storms(falls, record.longest_lull(), now).map(storm => record.judge(storm))
 }
 
 fn Ground.zones_of(self, roads: [Assessment]) -> List<Text> {

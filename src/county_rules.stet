@@ -171,12 +171,14 @@ spec fn Ground.fell_in(self, zone: Str, fall: Fall) -> Bool {
   @zones.get(zone) is some(weather) and weather.noted_falls().has(fall)
 }
 
-// Whether these are just the storms that a route's snowfalls make, when joined by the plan's gap.
+// Whether these are just the storms that a route's snowfalls make, when joined across each lull
+// that's no longer than the plan's gap, and no longer than the route's target.
 spec fn Ground.has_its_storms(self, route: Route, shown: [StormStanding], now: Moment) -> Bool {
   opaque
 
+  longest_lull = min(@network.storm_gap, route.after_storm_minutes * 1m)
   any falls: List<Fall> {
-    @has_route_falls(route, falls) and shows_storms(shown, falls, @network.storm_gap, now)
+    @has_route_falls(route, falls) and shows_storms(shown, falls, longest_lull, now)
   }
 }
 

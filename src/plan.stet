@@ -8,7 +8,7 @@ pub data Plan {
   zones: List<Name>,
   routes: List<Route>,
   roads: List<Road>,
-  storm_gap_minutes: Minutes = 360,  // Snow that resumes within this time is the same storm.
+  storm_gap_minutes: Minutes = 360,  // A lull longer than this or a route's target ends a storm.
 }
 
 pub Plan is Json

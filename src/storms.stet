@@ -69,6 +69,10 @@ pub fn find_storms(falls: [Fall], gap: Duration, now: Moment) -> List<Period> {
 // A route's record up to `now`. `waits` covers each moment at which any of its roads wasn't clear.
 pub data RouteRecord { target: Duration, storm_gap: Duration, waits: Timeline, now: Moment }
 
+// The longest lull within one of this route's storms. Snow that begins after the target was due has
+// to be a new storm, or it would restart the target and erase a miss.
+pub fn RouteRecord.longest_lull(self) -> Duration { min(@storm_gap, @target) }
+
 pub fn RouteRecord.judge(self, storm: Period) -> StormStanding {
   // The time that's given is after the storm, and nothing was waiting then.
   claim if result.first_clear_at is some(at) {
@@ -86,7 +90,7 @@ pub fn RouteRecord.judge(self, storm: Period) -> StormStanding {
   // The target runs from the storm's end, and not before it has ended.
   spec has_ended = storm.last <= @now
   spec due = storm.last + @target
-  claim result.shows(storm, @storm_gap, @now)
+  claim result.shows(storm, @longest_lull(), @now)
   claim result.due_at == if has_ended { some(due) } else { none }
   claim result.has_right_verdict(@now)
 
@@ -107,6 +111,6 @@ pub fn RouteRecord.judge(self, storm: Period) -> StormStanding {
     due_at,
     first_clear_at,
     verdict,
-    may_resume: @now - storm.last <= @storm_gap,
+    may_resume: @now - storm.last <= @longest_lull(),
   }
 }

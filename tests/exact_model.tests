@@ -176,7 +176,7 @@ fn Case.model_storm(
     due_at,
     first_clear_at,
     verdict: verdict_for(first_clear_at is not none, (first_clear_at else @now) <= due_at),
-    may_resume: @now <= ended_at + @plan.storm_gap_minutes * 1m,
+    may_resume: @now <= ended_at + @plan.storm_gap_minutes * 1m and @now <= due_at,
   }
 }
 
@@ -187,16 +187,20 @@ table verdict_for(was_clear: Bool, is_in_time: Bool) -> Verdict {
   false | false => :missed
 }
 
+fn Case.resumes(self, route: Route, stopped_at: Moment, started_at: Moment) -> Bool {
+  lull = started_at - stopped_at
+  lull <= @plan.storm_gap_minutes * 1m and lull <= route.after_storm_minutes * 1m
+}
+
 fn Case.model_route(self, route: Route) -> RouteStanding {
   roads = @plan.roads.filter(road => road.route == route.name)
   falls =
     roads.flat_map(road => @falls_in(road.zone)).filter(fall => fall.mm > 0 and fall.from < @now)
 
-  // A storm starts where there's no snow in the gap before, and ends where there's none after.
-  gap = @plan.storm_gap_minutes * 1m
+  // A storm starts with snow that resumes no earlier fall, and ends where no later fall resumes it.
   var starts = falls.map(fall => fall.from).sorted(), ends = falls.map(fall => fall.to).sorted()
-  starts.retain(at => not falls.any(fall => fall.from < at <= fall.to + gap))
-  ends.retain(at => not falls.any(fall => fall.from - gap <= at < fall.to))
+  starts.retain(at => not falls.any(fall => fall.from < at and @resumes(route, fall.to, at)))
+  ends.retain(at => not falls.any(fall => at < fall.to and @resumes(route, at, fall.from)))
   starts.dedup()
   ends.dedup()
 

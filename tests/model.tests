@@ -22,7 +22,7 @@ const small_plan = Plan {
   zones: ["low", "high"],
   routes: [
     Route { name: "long", after_storm_minutes: 12 },
-    Route { name: "short", after_storm_minutes: 8 },
+    Route { name: "short", after_storm_minutes: 4 },
   ],
   roads: [
     Road { name: "A", class: "major", zone: "low", route: "long", length_m: 3, lanes: ["x", "y"] },
@@ -187,12 +187,16 @@ fn check_roads(standing: Standing, reports: [Report], now: Int) {
   ) == overdue.sorted_by(each => each.0)
 }
 
+fn is_same_storm(route: Route, lull: Int) -> Bool {
+  lull <= small_plan.storm_gap_minutes and lull <= route.after_storm_minutes
+}
+
 fn model_storms(reports: [Report], route: Route, now: Int) -> List<StormStanding> {
   roads = small_plan.roads.filter(road => road.route == route.name)
   var storms = List<(Int, Int)>()
   for tick in 1..=now {
     if roads.all(road => snow_in_minute(reports, road.zone, tick) == 0) { continue }
-    if storms.last() is some((_, end)) and tick - 1 - end <= small_plan.storm_gap_minutes {
+    if storms.last() is some((_, end)) and is_same_storm(route, tick - 1 - end) {
       storms[storms.size - 1].1 = tick
     } else {
       storms.push((tick - 1, tick))
@@ -225,7 +229,7 @@ fn model_storms(reports: [Report], route: Route, now: Int) -> List<StormStanding
       due_at: minute(due),
       first_clear_at: if clear <= now { minute(clear) } else { none },
       verdict: verdict_for(clear <= now, min(clear, now) <= due),
-      may_resume: now - end <= small_plan.storm_gap_minutes,
+      may_resume: is_same_storm(route, now - end),
     }
   })
 }

@@ -45,8 +45,10 @@ test "each storm has a row, and only the one that could resume says so" {
   ]
   first: Text = "town - 2027-01-07 01:00 2027-01-07 04:00 2027-01-07 05:00 met late"
   expect rows_for(board_after(reports, minute(630)), "town") == [first, "town - - - - snowing"]
+  expect rows_for(board_after(reports, minute(840)), "town")
+    == [first, "town - 2027-01-07 11:00 2027-01-07 14:00 - pending (unless snow resumes)"]
   expect rows_for(board_after(reports, minute(900)), "town")
-    == [first, "town - 2027-01-07 11:00 2027-01-07 14:00 - missed (unless snow resumes)"]
+    == [first, "town - 2027-01-07 11:00 2027-01-07 14:00 - missed"]
 }
 
 test "an overdue lane is shown with its exact snow, even if no truck has its route" {
