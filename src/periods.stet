@@ -26,10 +26,8 @@ pub spec fn joins(joined: [Period], periods: [Period], gap: Duration) -> Bool {
   }
 
   has_no_long_lull = every at: Moment {
-    if covers(joined, at) {
-      any period in periods {
-        period.first <= at and (at <= period.last or at - period.last < gap)
-      }
+    if any whole in joined { whole.first <= at < whole.last } {
+      any period in periods { period.first <= at and at - period.last < gap }
     }
   }
 
