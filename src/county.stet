@@ -1,5 +1,5 @@
 // Keeps a county's plan and reports, and works out its standing at any moment.
-part county_rules, route_rules
+part county_rules, route_rules, proofs/county
 
 import json { Json }
 import ./conditions { LaneStanding, RoadStanding, Setting }
@@ -11,7 +11,7 @@ import ./road_log { Assessment, RoadLog }
 import ./roster { Roster }
 import ./salt { Reading, SaltWear }
 import ./snow { Accumulation, Fall }
-import ./storms { RouteRecord, StormStanding, find_storms, shows_storms }
+import ./storms { RouteRecord, StormStanding, find_storms, keeps_its_end, shows_storms }
 import ./weather { Weather }
 
 pub type County { ground: Ground, rosters: Map<Text, Roster> }

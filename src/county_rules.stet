@@ -20,7 +20,7 @@ spec fn fall_of(snowfall: Snowfall) -> Fall {
 // Whether this is the ground that it `was`, with just this report added.
 spec fn Ground.has_gained(self, was: Ground, report: Report) -> Bool {
   identical(@network, was.network)
-    and @zones.size == was.zones.size
+    and (every name, _ in @zones { was.zones.has(name) })
     and (every name, before in was.zones {
       @zones.get(name) is some(after) and zone_has_gained(name, before, after, report)
     })
@@ -140,7 +140,7 @@ spec fn Ground.was_clear(self, route: Route, at: Moment, now: Moment) -> Bool {
 spec fn Ground.has_right_times(self, route: Route, storm: StormStanding, now: Moment) -> Bool {
   opaque
 
-  ended_at = storm.ended_at else return storm.first_clear_at is none
+  ended_at = storm.ended_at else return storm.due_at is none and storm.first_clear_at is none
   was_clear_then = if storm.first_clear_at is some(first) {
     ended_at <= first <= now and @was_clear(route, first, now)
   } else {

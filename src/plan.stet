@@ -65,6 +65,7 @@ pub type Network {
 }
   claim every name, route in @routes { route.name == name }
   claim every name, road in @roads { road.name == name }
+  claim @storm_gap >= 0s
 
 spec fn are_distinct(names: [Text]) -> Bool {
   every j in 0..names.size {

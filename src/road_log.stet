@@ -8,6 +8,7 @@ import ./periods { Period, covers }
 import ./plan { Road }
 import ./replay { Replay, is_true_to, shows, was_waiting }
 import ./reports { Drift, Pass, Refusal }
+import ./snow { Fall }
 import ./units { Meters, Name, Span }
 
 // The events are in the order in which they arrived.

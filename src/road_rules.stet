@@ -92,6 +92,25 @@ pub proof fn the_past_is_kept(
   }
 }
 
+// Nor does any snow that begins afterward.
+pub proof fn later_snow_keeps_the_past(log: RoadLog, a: Setting, b: Setting, at: Moment) {
+  require a.class == b.class
+  require every fall: Fall {
+    fall.from > at or a.snow.falls().has(fall) == b.snow.falls().has(fall)
+  }
+
+  claim log.was_clear(a, at) == log.was_clear(b, at)
+
+  prove every lane in log.lanes {
+    every meter in 0..log.road.length_m {
+      plowed_at = surface_from(lane.events, meter, at).plowed_at
+      a.snow.depth_since(plowed_at, at) == b.snow.depth_since(plowed_at, at)
+    }
+  } by {
+    snow.later_snow_adds_nothing(a.snow, b.snow, surface_from(lane.events, meter, at).plowed_at, at)
+  }
+}
+
 // Salt only counts where a truck spread it, and no plow has been since.
 pub proof fn plowed_salt_never_counts(events: [Event], meter: Int, at: Moment) {
   claim if surface_from(events, meter, at).salted_at is some(spread) {

@@ -13,10 +13,16 @@ pub proof fn later_snow_erases_no_miss(
 ) {
   require county.ground.has_gained(was.ground, :snowfall(snowfall))
   require storm.due_at is some(due) and due < snowfall.from and (now == later or due < now <= later)
-  claim every i, route in was.standing(now).routes {
-    if route.storms.has(storm) {
-      stays_on_record(storm, county.standing(later).routes[i].storms)
+
+  claim if was.standing(now) returns before and county.standing(later) returns after {
+    every i, route in before.routes {
+      if any shown in route.storms { shown == storm } {
+        after.routes.get(i) is some(same) and stays_on_record(storm, same.storms)
+      }
     }
+  } by {
+    (before, after) = (was.standing(now), county.standing(later))
+    keeps_every_record(was.ground, county.ground, snowfall, before, after, storm)
   }
 }
 

@@ -140,3 +140,34 @@ pub proof fn none_before_a_pass(snow: Accumulation, plowed_at: Moment, at: Momen
   require at <= plowed_at
   claim snow.depth_since(plowed_at, at) <= 0
 }
+
+// Snow that hasn't begun adds nothing to a depth.
+pub proof fn later_snow_adds_nothing(
+  a: Accumulation,
+  b: Accumulation,
+  plowed_at: Moment?,
+  at: Moment,
+) {
+  require every fall: Fall { fall.from > at or a.falls().has(fall) == b.falls().has(fall) }
+  require (plowed_at else at) <= at
+  claim a.depth_since(plowed_at, at) == b.depth_since(plowed_at, at)
+
+  same_falls_same_total(a, b, at)
+  same_falls_same_total(a, b, plowed_at else at)
+}
+
+proof fn same_falls_same_total(a: Accumulation, b: Accumulation, at: Moment) {
+  require every fall: Fall { fall.from > at or a.falls().has(fall) == b.falls().has(fall) }
+  claim a.falls().sum(fall => fall.fallen_by(at)) == b.falls().sum(fall => fall.fallen_by(at))
+
+  begun_a = a.falls().filter(fall => fall.from <= at)
+  begun_b = b.falls().filter(fall => fall.from <= at)
+  same_members_sorted(begun_a, begun_b, (x, y) => x.from < y.from)
+  only_begun_falls_count(a.falls(), at)
+  only_begun_falls_count(b.falls(), at)
+}
+
+proof fn only_begun_falls_count(falls: [Fall], at: Moment) {
+  claim falls.filter(fall => fall.from <= at).sum(fall => fall.fallen_by(at))
+    == falls.sum(fall => fall.fallen_by(at))
+}

@@ -1,4 +1,6 @@
 // Groups a route's snowfall into storms, and judges the route against its target after each.
+part proofs/storms
+
 import ./periods { Period, Timeline, covers, join, joins }
 import ./snow { Fall }
 

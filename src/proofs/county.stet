@@ -1,0 +1,132 @@
+// Why snow that begins after a target was due leaves that storm on its route's record.
+part of county
+
+spec fn Ground.has_every_setting(self, now: Moment) -> Bool {
+  every _, log in @roads { @setting_for(log.road, now) is not none }
+}
+
+proof fn keeps_every_record(
+  was: Ground,
+  ground: Ground,
+  snowfall: Snowfall,
+  before: Standing,
+  after: Standing,
+  storm: StormStanding,
+) {
+  spec now = before.at
+  spec later = after.at
+
+  require ground.has_gained(was, :snowfall(snowfall)), was.has_every_setting(now)
+  require storm.due_at is some(due) and due < snowfall.from and (now == later or due < now <= later)
+  require was.judges_every_route(before.routes, now), ground.judges_every_route(after.routes, later)
+
+  claim every i, route in before.routes {
+    if any shown in route.storms { shown == storm } {
+      after.routes.get(i) is some(same) and stays_on_record(storm, same.storms)
+    }
+  } by {
+    planned = was.network.routes.entry_list()[i].value
+    record = after.routes[i].storms
+    keeps_the_storm(was, ground, snowfall, planned, route.storms, record, storm, now, later)
+  }
+}
+
+proof fn keeps_the_storm(
+  was: Ground,
+  ground: Ground,
+  snowfall: Snowfall,
+  route: Route,
+  before: [StormStanding],
+  after: [StormStanding],
+  storm: StormStanding,
+  now: Moment,
+  later: Moment,
+) {
+  require ground.has_gained(was, :snowfall(snowfall)), was.has_every_setting(now)
+  require storm.due_at is some(due) and due < snowfall.from and (now == later or due < now <= later)
+  require was.has_its_storms(route, before, now), ground.has_its_storms(route, after, later)
+  require any shown in before { shown == storm }
+  require was.has_right_times(route, storm, now), storm.has_right_verdict(now)
+  require every kept in after {
+    ground.has_right_times(route, kept, later) and kept.has_right_verdict(later)
+  }
+
+  claim stays_on_record(storm, after)
+
+  prove storm.ended_at is not none
+
+  if storm.ended_at is some(end) {
+    gap = min(was.network.storm_gap, route.after_storm_minutes * 1m)
+    prove gap >= 0s
+    prove snowfall.from - end > gap
+    prove now == later or now - end > gap
+    prove every old_falls: List<Fall> {
+      every falls: List<Fall> {
+        if was.has_route_falls(route, old_falls)
+            and ground.has_route_falls(route, falls)
+            and shows_storms(before, old_falls, gap, now)
+            and shows_storms(after, falls, gap, later) {
+          any kept in after { kept.ended_at == end }
+        }
+      }
+    } by {
+      gains_one_fall(was, ground, snowfall, route, old_falls, falls)
+      keeps_its_end(before, after, old_falls, falls, gap, end, now, later)
+    }
+
+    prove any kept in after { kept.ended_at == end }
+  }
+
+  prove every at: Moment {
+    if at < snowfall.from and ground.was_clear(route, at, later) { was.was_clear(route, at, now) }
+  } by {
+    later_snow_clears_nothing(was, ground, snowfall, route, at, now, later)
+  }
+}
+
+proof fn gains_one_fall(
+  was: Ground,
+  ground: Ground,
+  snowfall: Snowfall,
+  route: Route,
+  old_falls: [Fall],
+  falls: [Fall],
+) {
+  require ground.has_gained(was, :snowfall(snowfall))
+  require was.has_route_falls(route, old_falls), ground.has_route_falls(route, falls)
+  claim every fall: Fall {
+    fall == fall_of(snowfall) or falls.has(fall) == old_falls.has(fall)
+  }
+
+  prove every fall: Fall {
+    every zone: Text {
+      fall == fall_of(snowfall) or ground.fell_in(zone, fall) == was.fell_in(zone, fall)
+    }
+  }
+}
+
+proof fn later_snow_clears_nothing(
+  was: Ground,
+  ground: Ground,
+  snowfall: Snowfall,
+  route: Route,
+  at: Moment,
+  now: Moment,
+  later: Moment,
+) {
+  require ground.has_gained(was, :snowfall(snowfall)), at < snowfall.from
+  require was.has_every_setting(now), ground.was_clear(route, at, later)
+  claim was.was_clear(route, at, now)
+
+  prove every name, log in was.roads {
+    if log.road.route == route.name {
+      was.setting_for(log.road, now) is some(setting) and log.was_clear(setting, at)
+    }
+  } by {
+    prove ground.roads.get(name) is some(same) and identical(same, log)
+    if was.setting_for(log.road, now) is some(a)
+        and ground.setting_for(log.road, later) is some(b) {
+      road_log.later_snow_keeps_the_past(log, a, b, at)
+    }
+  }
+}
