@@ -160,6 +160,7 @@ proof fn same_falls_same_total(a: Accumulation, b: Accumulation, at: Moment) {
   require every fall: Fall { fall.from > at or a.falls().has(fall) == b.falls().has(fall) }
   claim a.falls().sum(fall => fall.fallen_by(at)) == b.falls().sum(fall => fall.fallen_by(at))
 
+  // Each total is that of the falls which have begun, and those are the same list.
   begun_a = a.falls().filter(fall => fall.from <= at)
   begun_b = b.falls().filter(fall => fall.from <= at)
   same_members_sorted(begun_a, begun_b, (x, y) => x.from < y.from)

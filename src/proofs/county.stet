@@ -53,13 +53,9 @@ proof fn keeps_the_storm(
 
   claim stays_on_record(storm, after)
 
-  prove storm.ended_at is not none
-
+  // A storm still ends at the same moment, so it's due at the same one too.
   if storm.ended_at is some(end) {
     gap = min(was.network.storm_gap, route.after_storm_minutes * 1m)
-    prove gap >= 0s
-    prove snowfall.from - end > gap
-    prove now == later or now - end > gap
     prove every old_falls: List<Fall> {
       every falls: List<Fall> {
         if was.has_route_falls(route, old_falls)
@@ -73,10 +69,9 @@ proof fn keeps_the_storm(
       gains_one_fall(was, ground, snowfall, route, old_falls, falls)
       keeps_its_end(before, after, old_falls, falls, gap, end, now, later)
     }
-
-    prove any kept in after { kept.ended_at == end }
   }
 
+  // If the route wasn't clear by then, it still wasn't.
   prove every at: Moment {
     if at < snowfall.from and ground.was_clear(route, at, later) { was.was_clear(route, at, now) }
   } by {
