@@ -4,6 +4,9 @@ A Stet library, with a small command, that folds snowfall, plow passes, salt and
 condition of each lane. It lists the lanes that are overdue, those that need a supervisor, and when
 each route first met its after-storm target. [NOTES.md](NOTES.md) says how we read the spec.
 
+The estimate has no melting, by salt or by a thaw, so snow that's never plowed carries into the next
+storm.
+
 ## The command
 
     stet build src/snow-routes/main.stet -o tmp/snow-routes
@@ -21,6 +24,9 @@ Without `--at` it shows the present, and without a file of reports it reads stan
 gives exact times and every stretch of every lane, and leaves out a field that has no value. It
 exits with 1 if the plan or a report is refused, naming each bad line, with 2 for a bad option or a
 file that it can't read, and with 101 if it can't write its output.
+
+The board shows whole minutes, but verdicts go by the exact times. So a route that was due at
+09:00:00 and first clear at 09:00:01 is "met late", though both are shown as 09:00.
 
 **The plan** is JSON, as in [demo/plan.json](demo/plan.json).
 
@@ -76,7 +82,8 @@ whatever order they arrived, and the standing is proved against that.
 | A road is clear just when no meter of any lane has a drift, or snow that reaches its class's plowing depth. A lane's wait runs from when the first of those meters got that way. A drift reopens a road until all of it is plowed, and a raised blade clears nothing. | |
 | The county lists every lane that has waited longer than its own class allows, and no other, with when it began to wait and when it was due, earliest due first. Each needs a supervisor just if it has waited longer than that time too. | The order of lanes that were due at the same moment |
 | Each route is shown with the truck of its latest handover so far. A handover changes nothing that the roads' standings, the two lists and the storms are worked out from. | |
-| A route's storms are the snowfalls in its own roads' zones, joined across just the lulls that are no longer than the plan's gap. After each, the route is first clear at the first moment when all its roads were. It's due by its own target, and its verdict follows from those times. No pass or drift changes whether a road was clear before it. | |
+| A route's storms are the snowfalls in its own roads' zones, joined across just the lulls that are no longer than both the plan's gap and the route's own target. One that has ended may resume for just that long. After each, the route is first clear at the first moment when all its roads were. It's due by its own target, and its verdict follows from those times. No pass or drift changes whether a road was clear before it. | |
+| Snow that begins after a route's target was due doesn't change that storm's end or due time. If the storm was "missed" or "met late", it's still one of those two, then and at any later time. | |
 
 All that the command reads and prints is only tested. Overflows, indexes and lookups by name that the
 compiler can't prove safe are checked as the program runs, and would panic.
@@ -85,7 +92,8 @@ compiler can't prove safe are checked as the program runs, and would panic.
 |-|-|
 | tests/exact_model.tests | Compares every field of a standing with a model, on random plans, at odd times and rates, and a microsecond either side of a change. It rounds snow and salt as the library does. |
 | tests/model.tests | Compares one plan with a model that steps through each minute on each meter, and needs no rounding |
-| tests/counties.tests | Draws the random plans, and tries late, repeated and later reports on them |
+| tests/counties.tests | Draws the random plans, and tries late, repeated and later reports on them, and snow after a target was due |
+| tests/resuming_snow.tests | Tries snow that resumes before, at and after a due time, on the demo's plan |
 | tests/extremes.tests | Looks for a panic at the largest times, depths and distances |
 | test/add.sh | Adds the library to a new project, and runs a program that uses it |
 | test/season.py | Runs a winter of 2,000 roads and half a million reports through the built program, which takes it about a second |
