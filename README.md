@@ -83,7 +83,7 @@ whatever order they arrived, and the standing is proved against that.
 | The county lists every lane that has waited longer than its own class allows, and no other, with when it began to wait and when it was due, earliest due first. Each needs a supervisor just if it has waited longer than that time too. | The order of lanes that were due at the same moment |
 | Each route is shown with the truck of its latest handover so far. A handover changes nothing that the roads' standings, the two lists and the storms are worked out from. | |
 | A route's storms are the snowfalls in its own roads' zones, joined across just the lulls that are no longer than both the plan's gap and the route's own target. One that has ended may resume for just that long. After each, the route is first clear at the first moment when all its roads were. It's due by its own target, and its verdict follows from those times. No pass or drift changes whether a road was clear before it. | |
-| Snow that begins after a route's target was due doesn't change that storm's end or due time. If the storm was "missed" or "met late", it's still one of those two, then and at any later time. | |
+| Snow that begins after a route's target was due doesn't change that storm's end or due time. Nor does it turn "missed" or "met late" into "met", "pending" or "snowing", then or at any later time. | |
 
 All that the command reads and prints is only tested. Overflows, indexes and lookups by name that the
 compiler can't prove safe are checked as the program runs, and would panic.
