@@ -6,20 +6,32 @@ None.
 ## Rules that must always hold
 1. A pass counts only for the lanes and stretches that it covered with the blade down.
 2. Salt isn't counted once it has been plowed off or has worn away.
-3. A road is clear only when every stretch of all its lanes is. A drift reopens it until it's plowed.
+3. A road is clear only when every stretch of all its lanes is. A drift reopens it until it's plowed,
+   or a later inspection finds less than the plowing depth there.
 4. Handing a route to another truck never resets its waiting time.
 5. Every lane that has waited longer than its class allows is listed, and no other lane is.
 6. A route first met its target at the first moment after the storm when all its roads were clear.
-   A later drift or a later storm doesn't take that away.
+   A later drift, inspection or storm doesn't take that away.
 7. Reports that arrive late, out of order or twice give the same standing. One that contradicts
    another is refused if the two can't both count.
 8. Snow that begins after a route's target was due never changes that storm's end or due time, and
    never turns "missed" or "met late" into "met", "pending" or "snowing".
+9. An inspection changes the condition of no meter outside its own lanes and stretch, and no standing
+   for a time before its own.
+10. An inspection that finds the plowing depth or more never ends or restarts a wait.
 
 ## Other rules
 - Neither salt nor a thaw melts snow in the estimate, since a guessed melting rate could call a road
-  clear when it isn't. Only a blade makes a lane clear, or stops its wait.
+  clear when it isn't. Only a blade or an inspection makes a lane clear, or stops its wait.
 - A lane starts waiting when some stretch of it reaches its class's plowing depth, or has a drift.
+- An inspected meter has the measured depth plus the snow that falls afterward, until it's next
+  plowed or inspected. A pass with the blade up leaves that in force.
+- An inspection that finds less than the plowing depth ends a meter's wait, and removes its earlier
+  drifts. One that finds that depth or more keeps its wait and its drift, and starts a wait if it had
+  none.
+- An inspection neither removes nor renews salt, and doesn't change when a stretch was last plowed.
+- An inspection never starts or prolongs a storm, or moves a due time. A route can be first clear at
+  the moment of one, and gets no credit for any time before it.
 - Time with no snowfall report counts as dry.
 - A route's after-storm target is that all of its roads are clear at once. Clear means no drift, and
   snow below the plowing depth, and not bare pavement. So a light storm's target can be met with no
@@ -37,6 +49,9 @@ None.
 - Snow falls at an even rate over its report's period. A zone's periods can't overlap, apart from an
   exact repeat, since the same snow could be counted twice.
 - A plow doesn't remove salt or a drift from the same moment, so salt spread behind a blade stays.
+- On one meter at one moment, a plow comes before an inspection, so a deep finding behind a blade
+  starts a new wait. Of two inspections only the deeper counts, and the other ends no wait and removes
+  no drift. A drift from that moment stays.
 - When the temperature changes, salt keeps its share of its lifetime: half of four hours becomes half
   of two. It's gone for good once it's colder than every row of the table.
 - Part of a snowfall is rounded down to a trillionth of a millimeter, a depth that's shown to a
