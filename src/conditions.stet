@@ -1,16 +1,24 @@
 // Works out the condition of a stretch, a lane and a road at one moment.
-import ./lanes { Lane, Stretch, Surface }
+import ./lanes { Finding, Lane, Stretch, Surface }
 import ./plan { Class }
 import ./salt { SaltWear }
-import ./snow { Accumulation, TotalMillimeters, depth_of, millimeters_of, rounds_down_to }
-import ./units { Meters }
+import ./snow { Accumulation, Depth, TotalMillimeters, depth_of, millimeters_of, rounds_down_to }
+import ./units { Meters, Millimeters }
 
 // All that a road's condition depends on, apart from what was done to its lanes.
 pub data Setting { class: read Class, snow: read Accumulation, salt: read SaltWear, now: Moment }
 
+// Returns what an inspection found plus the snow since, or without one, the snow since the plow.
+internal fn Setting.depth_since(self, plowed_at: Moment?, finding: Finding?, at: Moment) -> Depth {
+  found = finding else return @snow.depth_since(plowed_at, at)
+  depth_of(found.mm) + @snow.depth_since(found.at, at)
+}
+
 // Whether a surface that has been left alone needs a pass at this moment.
 pub spec fn needs_pass(setting: Setting, surface: Surface, at: Moment) -> Bool {
-  setting.snow.depth_since(surface.plowed_at, at) >= depth_of(setting.class.plow_at_mm)
+  built_up = setting.depth_since(surface.plowed_at, surface.last_shallow, at)
+  built_up >= depth_of(setting.class.plow_at_mm)
+    or (surface.found_deep_at is some(found_at) and found_at <= at)
     or (surface.drifted_at is some(drifted_at) and drifted_at <= at)
 }
 
@@ -23,8 +31,13 @@ pub fn Setting.waiting_since(self, surface: Surface) -> Moment? {
     }
   }
 
-  buried_at = @snow.reaches(surface.plowed_at, depth_of(@class.plow_at_mm))
-  since = try earlier(buried_at, surface.drifted_at)
+  plowing_depth = depth_of(@class.plow_at_mm)
+  buried_at = match surface.last_shallow {
+    some(found) => @snow.reaches(found.at, plowing_depth - depth_of(found.mm))
+    none => @snow.reaches(surface.plowed_at, plowing_depth)
+  }
+
+  since = try earlier(buried_at, earlier(surface.found_deep_at, surface.drifted_at))
   if since <= @now { since } else { none }
 }
 
@@ -47,6 +60,8 @@ pub data StretchStanding {
   snow_mm: TotalMillimeters,
   plowed_at: Moment?,
   salted_until: Moment?,
+  inspected_at: Moment?,  // It has these two just while its depth rests on an inspection.
+  inspected_mm: Millimeters?,
   drifted_at: Moment?,
   waiting_since: Moment?,
 }
@@ -54,9 +69,12 @@ pub data StretchStanding {
 internal spec fn StretchStanding.describes(self, setting: Setting, surface: Surface) -> Bool {
   opaque
 
+  depth = setting.depth_since(surface.plowed_at, surface.last_finding, setting.now)
   @plowed_at == surface.plowed_at
+    and @inspected_at == surface.last_finding?.at
+    and @inspected_mm == surface.last_finding?.mm
     and @drifted_at == surface.drifted_at
-    and rounds_down_to(setting.snow.depth_since(surface.plowed_at, setting.now), @snow_mm)
+    and rounds_down_to(depth, @snow_mm)
     and @salted_until == setting.salted_until(surface)
     and every at: Moment {
       (@waiting_since is some(since) and since <= at)
@@ -72,9 +90,11 @@ fn Setting.assess_stretch(self, stretch: Stretch) -> StretchStanding {
   StretchStanding {
     from_m: span.from_m,
     to_m: span.to_m,
-    snow_mm: millimeters_of(@snow.depth_since(surface.plowed_at, @now)),
+    snow_mm: millimeters_of(@depth_since(surface.plowed_at, surface.last_finding, @now)),
     plowed_at: surface.plowed_at,
     salted_until: @salted_until(surface),
+    inspected_at: surface.last_finding?.at,
+    inspected_mm: surface.last_finding?.mm,
     drifted_at: surface.drifted_at,
     waiting_since: @waiting_since(surface),
   }
@@ -89,6 +109,7 @@ pub data LaneStanding {
   snow_mm: TotalMillimeters,
   waiting_since: Moment?,
   salted_m: Meters,
+  inspected_m: Meters,
   stretches: List<StretchStanding>,
 }
 
@@ -102,10 +123,13 @@ internal spec fn LaneStanding.sums_up_its_stretches(self) -> Bool {
   has_a_drift = any each in @stretches { each.drifted_at is not none }
   salted_m =
     @stretches.sum(each => if each.salted_until is none { 0 } else { each.to_m - each.from_m })
+  inspected_m =
+    @stretches.sum(each => if each.inspected_at is none { 0 } else { each.to_m - each.from_m })
   (@condition is :clear or (@condition is :drifted) == has_a_drift)
     and (every each in @stretches { each.snow_mm <= @snow_mm })
     and (any each in @stretches { each.snow_mm == @snow_mm })
     and @salted_m == salted_m
+    and @inspected_m == inspected_m
 }
 
 internal spec fn LaneStanding.describes(self, setting: Setting, lane: Lane) -> Bool {
@@ -158,7 +182,9 @@ pub fn Setting.assess_lane(self, name: Str, lane: Lane) -> LaneStanding {
   snow_mm = stretches.map(stretch => stretch.snow_mm).max() else panic("a lane has a stretch")
   salted = stretches.filter(stretch => stretch.salted_until is not none)
   salted_m = salted.sum(stretch => stretch.to_m - stretch.from_m)
-  LaneStanding { name, condition, snow_mm, waiting_since, salted_m, stretches }
+  inspected = stretches.filter(stretch => stretch.inspected_at is not none)
+  inspected_m = inspected.sum(stretch => stretch.to_m - stretch.from_m)
+  LaneStanding { name, condition, snow_mm, waiting_since, salted_m, inspected_m, stretches }
 }
 
 pub data RoadStanding { name: Text, is_clear: Bool, lanes: List<LaneStanding> }

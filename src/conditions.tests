@@ -10,15 +10,15 @@ fn event(minutes: Int, action: Action, from_m: Meters, to_m: Meters) -> Event {
 // Assesses an arterial of 1,000 m, which needs a pass at 20 mm, under 10 mm an hour from minute 0.
 // Salt lasts two hours.
 fn road_at(now: Moment, events_by_lane: [List<Event>]) -> RoadStanding {
+  plan = demo_plan()
   var snow = Accumulation.new()
   snow.add(Fall { from: minute(0), to: minute(600), amount: 100 })
   road_lanes = events_by_lane.map(events => {
     var lane = Lane.new(1000)
-    for each_event in events { lane.apply(each_event) }
+    for each_event in events { lane.apply(each_event, plan.classes[0].plow_at_mm) }
     NamedLane { name: "lane", lane }
   })
 
-  plan = demo_plan()
   salt = SaltWear.new(plan.salt_lifetimes, [])
   Setting { class: plan.classes[0], snow, salt, now }.assess_road("road", road_lanes)
 }
@@ -63,4 +63,32 @@ test "salt counts until it's plowed off or worn away" {
 
 test "salt doesn't stop a wait" {
   expect lane_at(minute(180), [event(170, :salt, 0, 1000)]).waiting_since == minute(120)
+}
+
+test "after a shallow finding, a wait starts when it and the new snow reach the plowing depth" {
+  events: List<Event> = [event(180, :inspect(5), 0, 1000)]
+  expect lane_at(minute(270) - 1us, events).condition == :clear
+  expect lane_at(minute(270) - 1us, events).snow_mm == 19.99
+  expect lane_at(minute(each(270, 400)), events).waiting_since == minute(270)
+}
+
+test "deep findings change the depth, and keep the wait that began after a shallow one" {
+  lane = lane_at(minute(420), [
+    event(180, :inspect(5), 0, 1000),
+    event(300, :inspect(90), 0, 1000),
+    event(360, :inspect(20), 0, 1000),
+  ])
+  expect lane.snow_mm == 30 and lane.waiting_since == minute(270)
+}
+
+test "a finding stays in force under salt, and until it's plowed" {
+  lane = lane_at(minute(60), [
+    event(30, :inspect(40), 0, 800),
+    event(40, :salt, 0, 1000),
+    event(60, :plow, 0, 300),
+  ])
+  expect lane.inspected_m == 500 and lane.snow_mm == 45 and lane.waiting_since == minute(30)
+  expect lane.stretches[1].inspected_at == minute(30) and lane.stretches[1].inspected_mm == 40
+  expect lane.stretches[each(0, 2)]
+    is StretchStanding { inspected_at: none, inspected_mm: none, .. }
 }

@@ -1,6 +1,7 @@
 // Says what a lane's events have left on each meter, without putting them in order or applying
 // them. Only claims use this, and it's what replaying a lane is proved against.
 import ./lanes { Action, Event, Surface }
+import ./plan { PlowingDepth }
 
 spec fn did(event: Event, action: Action, meter: Int, until: Moment) -> Bool {
   event.action == action and event.span.has(meter) and event.at <= until
@@ -89,13 +90,19 @@ pub proof fn stays_as_left(events: [Event], meter: Int, a: Moment, b: Moment) {
 }
 
 // If the events are in order, then `Surface.after` gets there one event at a time.
-pub proof fn one_more_event(done: [Event], next: Event, meter: Int, at: Moment) {
+pub proof fn one_more_event(
+  done: [Event],
+  next: Event,
+  meter: Int,
+  at: Moment,
+  plow_at_mm: PlowingDepth,
+) {
   require done.size < Size.max_items()
   require every event in done { may_precede(event, next) }
 
   spec was = surface_from(done, meter, at)
   claim surface_from(done + [next], meter, at)
-    == if next.span.has(meter) and next.at <= at { was.after(next) } else { was }
+    == if next.span.has(meter) and next.at <= at { was.after(next, plow_at_mm) } else { was }
 
   all = done + [next]
   prove last_time(all, :plow, meter, at)

@@ -6,7 +6,7 @@ fn event(minutes: Int, action: Action, from_m: Meters, to_m: Meters) -> Event {
 
 fn lane_after(events: [Event]) -> Lane {
   var lane = Lane.new(1000)
-  for each_event in events { lane.apply(each_event) }
+  for each_event in events { lane.apply(each_event, plow_at_mm: 20) }
   lane
 }
 
@@ -36,4 +36,18 @@ test "new salt replaces old salt, but a drift keeps its first report" {
 test "a whole pass leaves one stretch" {
   lane = lane_after([event(1, :plow, 10, 20), event(2, :salt, 15, 90), event(3, :plow, 0, 1000)])
   expect lane.stretches.size == 1
+}
+
+test "a shallow finding removes the drift on its own stretch, and leaves the plowing and the salt" {
+  lane = lane_after([
+    event(1, :plow, 0, 1000),
+    event(1, :salt, 0, 1000),
+    event(2, :drift, 0, 1000),
+    event(3, :inspect(19.99), 200, 700),
+  ])
+  treated = Surface { plowed_at: minute(1), salted_at: minute(1) }
+  finding = Finding { at: minute(3), mm: 19.99 }
+  expect lane.surface_at(each(199, 700)) == Surface { ..treated, drifted_at: minute(2) }
+  expect lane.surface_at(each(200, 699))
+    == Surface { ..treated, last_finding: finding, last_shallow: finding }
 }

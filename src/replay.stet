@@ -78,7 +78,7 @@ pub fn Replay.of(reported: [Event], length: Length, setting: Setting) -> Replay 
   var events = reported.filter(event => event.at <= setting.now)
 
   // The span breaks ties, or the order of arrival would decide where the stretches are cut.
-  events.sort_by(event => (event.at, Int(event.action), event.span.from_m, event.span.to_m))
+  events.sort_by(event => (event.at, event.action.rank(), event.span.from_m, event.span.to_m))
 
   var replay = Replay { lane: Lane.new(length) }
   proof starts_right(replay, events[..0], setting)
@@ -103,14 +103,14 @@ fn Replay.apply(edit self, event: Event, setting: Setting) {
   proved require event.at <= setting.now
   claim has_applied(old self, self, event, setting)
 
-  // Only a plow ends a wait, so the others are still going on at the end.
-  if event.action is :plow
+  // Only a plow or a shallow finding ends a wait, so the others are still going on at the end.
+  if event.action.may_end_a_wait(setting.class.plow_at_mm)
       and earliest_wait(setting, @lane.stretches_in(event.span)) is some(since)
       and since < event.at {
     @waits.push(Period { first: since, last: event.at - 1us })
   }
 
-  @lane.apply(event)
+  @lane.apply(event, setting.class.plow_at_mm)
   prove every at: Moment {
     if at < event.at {
       keeps_wait(self, setting, at) == keeps_wait(old self, setting, at)

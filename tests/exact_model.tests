@@ -108,6 +108,8 @@ fn Case.model_meter(self, road: Road, lane: Str, meter: Int) -> StretchStanding 
     snow_mm: snow_between(falls, bare_at, @now),
     plowed_at,
     salted_until: @salted_until(road.zone, salted_at),
+    inspected_at: none,
+    inspected_mm: none,
     drifted_at,
     waiting_since: first_moment(bare_at, @now, at => {
       snow_between(falls, bare_at, at).units >= limit.units
@@ -128,6 +130,7 @@ fn Case.model_lane(self, road: Road, name: Str) -> LaneStanding {
     snow_mm,
     waiting_since: meters.filter_map(meter => meter.waiting_since).min(),
     salted_m: meters.count(meter => meter.salted_until is not none),
+    inspected_m: meters.count(meter => meter.inspected_at is not none),
     stretches: meters,
   }
 }

@@ -24,7 +24,7 @@ spec fn has_replayed(replay: Replay, done: [Event], setting: Setting) -> Bool {
 }
 
 spec fn has_applied(before: Replay, after: Replay, event: Event, setting: Setting) -> Bool {
-  after.lane.follows(before.lane, event)
+  after.lane.follows(before.lane, event, setting.class.plow_at_mm)
     and (every at: Moment {
       if at < event.at {
         keeps_wait(after, setting, at) == keeps_wait(before, setting, at)
@@ -61,7 +61,7 @@ proof fn stays_right(before: Replay, after: Replay, done: [Event], next: Event, 
     prove every meter in 0..length {
       after.lane.surface_at(meter) == surface_from(all, meter, at)
     } by {
-      history.one_more_event(done, next, meter, at)
+      history.one_more_event(done, next, meter, at, setting.class.plow_at_mm)
       history.stays_as_left(done, meter, at, setting.now)
     }
   }
@@ -145,7 +145,8 @@ proof fn only_a_plow_ends_a_wait(
   setting: Setting,
   at: Moment,
 ) {
-  require after.follows(before, event) and at < event.at and event.span.to_m <= before.length
+  require after.follows(before, event, setting.class.plow_at_mm)
+  require at < event.at and event.span.to_m <= before.length
   claim lane_needs_pass(setting, before, at)
     == (lane_needs_pass(setting, after, at)
       or (event.action is :plow and any stretch in before.stretches {
