@@ -1,6 +1,6 @@
-// Folds snowfall, plow passes and salt into the condition of each lane, and lists the lanes that
-// have waited too long. Make a County from a Plan, record Reports in any order, and ask for its
-// Standing at any moment.
+// Folds snowfall, plow passes, salt and inspections into the condition of each lane, and lists the
+// lanes that have waited too long. Make a County from a Plan, record Reports in any order, and ask
+// for its Standing at any moment.
 
 pub module
 
@@ -30,6 +30,7 @@ pub type Temperature = reports.Temperature
 pub type Pass = reports.Pass
 pub type Blade = reports.Blade
 pub type Drift = reports.Drift
+pub type Inspection = reports.Inspection
 pub type Handover = reports.Handover
 pub type Refusal = reports.Refusal
 

@@ -8,6 +8,7 @@ pub type Report =
   | temperature(Temperature)
   | pass(Pass)
   | drift(Drift)
+  | inspection(Inspection)
   | handover(Handover)
 
 pub Report is Json { tag = :member("type") }
@@ -41,6 +42,17 @@ pub data Drift {
   lanes: LaneNames? = none,
   from_m: Meters = 0,
   to_m: Meters? = none,
+}
+
+// The deepest snow that was found on a stretch, drifts included, which is taken as the depth of all
+// of it. Like a pass, it runs in either direction, and has no defaults for its place.
+pub data Inspection {
+  at: Moment,
+  road: Name,
+  lanes: LaneNames,
+  from_m: Meters,
+  to_m: Meters,
+  mm: Millimeters,
 }
 
 // Gives a route to a truck, until its next handover.

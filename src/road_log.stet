@@ -1,4 +1,4 @@
-// Keeps the passes and drifts that were reported on one road, and replays them.
+// Keeps the passes, drifts and inspections that were reported on one road, and replays them.
 part road_rules
 
 import ./conditions { NamedLane, RoadStanding, Setting }
@@ -7,7 +7,7 @@ import ./lanes { Action, Event }
 import ./periods { Period, covers }
 import ./plan { Road }
 import ./replay { Replay, is_true_to, shows, was_waiting }
-import ./reports { Drift, Pass, Refusal }
+import ./reports { Drift, Inspection, Pass, Refusal }
 import ./snow { Fall }
 import ./units { Meters, Name, Span }
 
@@ -92,6 +92,28 @@ pub fn RoadLog.add_drift(edit self, drift: Drift) {
   span = @span_between(drift.from_m, drift.to_m else @road.length_m)
   lane_names = copy (drift.lanes else @road.lanes)
   @add_events(lane_names, [Event { at: drift.at, action: :drift, span }])
+}
+
+pub spec fn RoadLog.fits_inspection(self, inspection: Inspection) -> Bool {
+  fits(@road, inspection.lanes, inspection.from_m, inspection.to_m)
+}
+
+pub spec fn RoadLog.has_gained_inspection(self, was: RoadLog, inspection: Inspection) -> Bool {
+  Inspection { at, from_m, to_m, mm, .. } = inspection
+  @has_gained(was, inspection.lanes, event_between(at, :inspect(mm), from_m, to_m))
+}
+
+pub fn RoadLog.add_inspection(edit self, inspection: Inspection) {
+  claim succeeds == (old self).fits_inspection(inspection)
+  claim if succeeds {
+    @has_gained_inspection(old self, inspection)
+  } else {
+    identical(self, old self)
+  }
+
+  span = @span_between(inspection.from_m, inspection.to_m)
+  event = Event { at: inspection.at, action: :inspect(inspection.mm), span }
+  @add_events(inspection.lanes, [event])
 }
 
 fn RoadLog.span_between(self, start: Meters, end: Meters) -> Span {

@@ -92,3 +92,58 @@ test "a damaged report is refused or recorded, and never causes a panic" (positi
 
   expect county.standing(minute(540)).roads.size == 3
 }
+
+const inspection = `{"type": "inspection", "at": "2027-01-07T01:00:00Z", "road": "Main St", "lanes": ["east"], "from_m": 100, "to_m": 4000, "mm": 5}`
+
+test "an inspection is shown in the JSON on just the stretch that rests on it" with scenarios {
+  with_tool(() => {
+    output = run_command("plan --json --at 2027-01-07T02:00:00Z", input: inspection).stdout
+    expect output.contains(`"inspected_at":"2027-01-07T01:00:00.000Z","inspected_mm":5`)
+    expect output.count(`"inspected_at"`) == 1 and output.count(`"inspected_mm"`) == 1
+    expect output.count(`"inspected_m":3900,`) == 1 and output.count(`"inspected_m":0,`) == 4
+  })
+}
+
+test "an inspection is refused if it leaves anything out, or has a bad place or depth"
+    with scenarios {
+  lines: List<Text> = [
+    inspection.replace(`, "at": "2027-01-07T01:00:00Z"`, ""),
+    inspection.replace(`, "road": "Main St"`, ""),
+    inspection.replace(`, "lanes": ["east"]`, ""),
+    inspection.replace(`, "from_m": 100`, ""),
+    inspection.replace(`, "to_m": 4000`, ""),
+    inspection.replace(`, "mm": 5`, ""),
+    inspection.replace("Main St", "Elm St"),
+    inspection.replace("east", "north"),
+    inspection.replace(`"east"`, ""),
+    inspection.replace("4000", "100"),
+    inspection.replace("100", "0").replace("4000", "4001"),
+    inspection.replace("5", "-1"),
+    inspection.replace("5", "0.001"),
+    inspection.replace("5", "100000.01"),
+    inspection.replace("5", "100000"),
+  ]
+  with_tool(() => {
+    expect run_command("plan", input: lines.join("\n")) == CommandResult {
+      exit_code: 1,
+      stderr: """
+        snow-routes: line 1: "at": is needed
+        snow-routes: line 2: "road": is needed
+        snow-routes: line 3: "lanes": is needed
+        snow-routes: line 4: "from_m": is needed
+        snow-routes: line 5: "to_m": is needed
+        snow-routes: line 6: "mm": is needed
+        snow-routes: line 7: the plan has no road "Elm St"
+        snow-routes: line 8: the road has no lane "north"
+        snow-routes: line 9: "lanes": needs at least one lane
+        snow-routes: line 10: the stretch starts where it ends
+        snow-routes: line 11: the road is only 4000 m long
+        snow-routes: line 12: "mm": must be 0 to 100000
+        snow-routes: line 13: "mm": must have at most 2 digits after the point
+        snow-routes: line 14: "mm": must be 0 to 100000
+        snow-routes: refused 14 reports, so there's no standing
+
+        """,
+    }
+  })
+}
