@@ -15,9 +15,9 @@ town   T1     2027-01-07 06:00  2027-01-07 09:00  2027-01-07 06:50  met (unless 
 hills  T3     2027-01-07 06:00  2027-01-07 10:00  -                 pending (unless snow resumes)
 
 All lanes:
-road      lane   condition  snow   salted  needs a pass at
-Main St   east   clear      0 mm   4000 m  -
-Main St   west   drifted    0 mm   -       3200-3600 m
-Mill Ln   both   clear      0 mm   -       -
-Ridge Rd  north  clear      0 mm   -       -
-Ridge Rd  south  snowy      60 mm  4500 m  0-2500 m
+road      lane   condition  snow   salted  inspected  needs a pass at
+Main St   east   clear      0 mm   4000 m  -          -
+Main St   west   drifted    0 mm   -       -          3200-3600 m
+Mill Ln   both   clear      0 mm   -       -          -
+Ridge Rd  north  clear      0 mm   -       -          -
+Ridge Rd  south  snowy      60 mm  4500 m  -          0-2500 m

@@ -135,6 +135,13 @@ test "a deep finding keeps a drift" {
   expect lane.stretches.map(stretch => stretch.drifted_at) == [none, at(7, 30), at(7, 30), none]
 }
 
+test "the board shows how much of a lane is inspected, after how much is salted" {
+  expect board.render(with_a_drift_partly_inspected(3))
+    .contains("west   drifted    3 mm  4000 m  1500 m     1500-2000 m\n")
+  expect board.render(with_a_drift_partly_inspected(30))
+    .contains("west   drifted    30 mm  4000 m  1500 m     0-2000 m\n")
+}
+
 test "no finding changes the last plowing, the salt or an earlier first-clear time" {
   shown = each(with_a_drift_partly_inspected(3), with_a_drift_partly_inspected(30))
   expect west(shown).stretches.all(each => each.plowed_at == at(7) and each.salted_until == at(11))

@@ -19,7 +19,7 @@ pub fn render(standing: Standing) -> Text {
     ),
     section(
       "All lanes",
-      ["road", "lane", "condition", "snow", "salted", "needs a pass at"],
+      ["road", "lane", "condition", "snow", "salted", "inspected", "needs a pass at"],
       standing.roads.flat_map(road_rows),
     ),
   ]
@@ -64,11 +64,16 @@ fn road_rows(road: RoadStanding) -> List<List<Text>> {
   var rows = List<List<Text>>()
   for lane in road.lanes {
     snow = "{lane.snow_mm.text().without_trailing_zeros()} mm"
-    salted: Text = if lane.salted_m == 0 { "-" } else { "{lane.salted_m} m" }
-    rows.push([road.name, lane.name, lane.condition.name, snow, salted, show_waiting_spans(lane)])
+    (salted, inspected) = (show_length(lane.salted_m), show_length(lane.inspected_m))
+    waiting = show_waiting_spans(lane)
+    rows.push([road.name, lane.name, lane.condition.name, snow, salted, inspected, waiting])
   }
 
   rows
+}
+
+fn show_length(meters: Int) -> Text {
+  if meters == 0 { "-" } else { "{meters} m" }
 }
 
 data Span { from_m: Int, to_m: Int }

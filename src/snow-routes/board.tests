@@ -57,7 +57,7 @@ test "an overdue lane is shown with its exact snow, even if no truck has its rou
     :drift(Drift { at: minute(0), road: "Mill Ln" }),
   ]
   expect rows_for(board_after(reports, minute(241)), "Mill Ln")
-    == ["Mill Ln both town - 4h 01m 0h 01m", "Mill Ln both drifted 19.99 mm - 0-900 m"]
+    == ["Mill Ln both town - 4h 01m 0h 01m", "Mill Ln both drifted 19.99 mm - - 0-900 m"]
 }
 
 test show_duration {
