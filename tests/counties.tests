@@ -3,7 +3,7 @@ import random { Rng }
 import /src/county { County, Standing }
 import /src/helpers { minute }
 import /src/plan { Class, LaneNames, Plan, Road, Route, SaltLifetime }
-import /src/reports { Drift, Handover, Pass, Report, Snowfall, Temperature }
+import /src/reports { Drift, Handover, Inspection, Pass, Report, Snowfall, Temperature }
 import /src/units { Celsius, Millimeters, Name }
 
 pub data Case { plan: Plan, reports: List<Report>, now: Moment }
@@ -20,6 +20,9 @@ pub fn random_case(edit rng: Rng) -> Case {
   for zone in plan.zones { reports.append(random_weather(edit rng, zone)) }
   for road in plan.roads {
     for _ in 0..rng.below(20) { reports.push(random_road_report(edit rng, road)) }
+    for _ in 0..rng.below(3) * rng.below(10) {
+      reports.push(:inspection(random_inspection(edit rng, plan, road)))
+    }
   }
 
   for route in plan.routes {
@@ -114,22 +117,43 @@ fn random_weather(edit rng: Rng, zone: Str) -> List<Report> {
   reports
 }
 
-fn random_road_report(edit rng: Rng, road: Road) -> Report {
-  at = random_moment(edit rng)
+// These may name a lane twice.
+fn random_lanes(edit rng: Rng, road: Road) -> LaneNames {
+  List.filled_by(1 + rng.below(2), _ => road.lanes[rng.below(road.lanes.size)])
+}
 
-  // These may name a lane twice.
-  some_lanes: LaneNames =
-    List.filled_by(1 + rng.below(2), _ => road.lanes[rng.below(road.lanes.size)])
+fn random_ends(edit rng: Rng, road: Road) -> (Int, Int) {
   near = rng.below(road.length_m)
   far = near + 1 + rng.below(road.length_m - near)
-  (from_m, to_m) = if rng.below(2) == 0 { (near, far) } else { (far, near) }
+  if rng.below(2) == 0 { (near, far) } else { (far, near) }
+}
+
+fn plowing_depth(plan: Plan, road: Road) -> Millimeters {
+  plan.classes.first_where(class => class.name == road.class)?.plow_at_mm
+    else panic("it's in the plan")
+}
+
+// Half find the plowing depth, or a hundredth of a millimeter less.
+fn random_inspection(edit rng: Rng, plan: Plan, road: Road) -> Inspection {
+  (at, lanes) = (random_moment(edit rng), random_lanes(edit rng, road))
+  (from_m, to_m) = if rng.below(2) == 0 { (0, road.length_m) } else { random_ends(edit rng, road) }
+  limit = plowing_depth(plan, road).units
+  mm = Millimeters.units(
+    if rng.below(2) == 0 { limit - rng.below(2) } else { rng.below(2 * limit) }
+  )
+  Inspection { at, road: road.name, lanes, from_m, to_m, mm }
+}
+
+fn random_road_report(edit rng: Rng, road: Road) -> Report {
+  (at, some_lanes) = (random_moment(edit rng), random_lanes(edit rng, road))
+  (from_m, to_m) = random_ends(edit rng, road)
 
   if rng.below(5) == 0 {
     drift = Drift { at, road: road.name, lanes: if rng.below(2) == 0 { some_lanes } else { none } }
     return :drift(match rng.below(4) {
       0 => drift
-      1 => Drift { ..drift, from_m: near }
-      2 => Drift { ..drift, to_m: far }
+      1 => Drift { ..drift, from_m: min(from_m, to_m) }
+      2 => Drift { ..drift, to_m: max(from_m, to_m) }
       else => Drift { ..drift, from_m, to_m }
     })
   }

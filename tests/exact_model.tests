@@ -6,7 +6,7 @@ import /src/county { RouteStanding, Standing }
 import /src/escalation { OverdueLane }
 import /src/helpers { minute }
 import /src/plan { Class, Road, Route }
-import /src/reports { Pass, Snowfall, Temperature }
+import /src/reports { Inspection, Pass, Snowfall, Temperature }
 import /src/snow { TotalMillimeters }
 import /src/storms { StormStanding, Verdict }
 import ./counties { Case, random_case }
@@ -81,7 +81,7 @@ fn Case.salted_until(self, zone: Str, spread_at: Moment?) -> Moment? {
 fn is_between(meter: Int, a: Int, b: Int) -> Bool { (a <= meter) != (b <= meter) }
 
 fn Case.model_meter(self, road: Road, lane: Str, meter: Int) -> StretchStanding {
-  var passes = List<Pass>(), drifts = List<Moment>()
+  var passes = List<Pass>(), drifts = List<Moment>(), inspections = List<Inspection>()
   for report in @reports {
     match report {
       :pass(pass) if pass.road == road.name and pass.at <= @now => {
@@ -93,28 +93,46 @@ fn Case.model_meter(self, road: Road, lane: Str, meter: Int) -> StretchStanding 
           drifts.push(drift.at)
         }
       }
+      :inspection(found) if found.road == road.name and found.at <= @now => {
+        if found.lanes.has(lane) and is_between(meter, found.from_m, found.to_m) {
+          inspections.push(found)
+        }
+      }
       else => {}
     }
   }
 
+  (falls, limit) = (@falls_in(road.zone), @class_of(road).plow_at_mm)
   plowed_at = passes.filter(pass => pass.blade is :down).map(pass => pass.at).max()
   bare_at = plowed_at else minute(-1)
-  drifted_at = drifts.filter(at => at >= bare_at).min()
   salted_at = passes.filter(pass => pass.salt and pass.at >= bare_at).map(pass => pass.at).max()
-  (falls, limit) = (@falls_in(road.zone), @class_of(road).plow_at_mm)
+  inspections.retain(each => each.at >= bare_at)
+  latest: Inspection? = inspections.max_by(each => (each.at, each.mm.units))
+  (known_at, known_units) = (latest?.at else bare_at, latest.map(each => each.mm.units) else 0)
+
+  var drifted_at = drifts.filter(at => at >= known_at).min()
+  var waiting_since = first_moment(known_at, @now, at => {
+    known_units + snow_between(falls, known_at, at).units >= limit.units
+      or (drifted_at is some(since) and since <= at)
+  })
+
+  // A deep finding keeps the wait and the drift of the moment before, unless a plow came between.
+  if known_units >= limit.units and known_at > bare_at {
+    before = Case { ..self, now: known_at - 1us }.model_meter(road, lane, meter)
+    drifted_at = before.drifted_at else drifted_at
+    waiting_since = before.waiting_since else waiting_since
+  }
+
   StretchStanding {
     from_m: meter,
     to_m: meter + 1,
-    snow_mm: snow_between(falls, bare_at, @now),
+    snow_mm: TotalMillimeters.units(known_units + snow_between(falls, known_at, @now).units),
     plowed_at,
     salted_until: @salted_until(road.zone, salted_at),
-    inspected_at: none,
-    inspected_mm: none,
+    inspected_at: latest?.at,
+    inspected_mm: latest?.mm,
     drifted_at,
-    waiting_since: first_moment(bare_at, @now, at => {
-      snow_between(falls, bare_at, at).units >= limit.units
-        or (drifted_at is some(since) and since <= at)
-    }),
+    waiting_since,
   }
 }
 
@@ -167,9 +185,14 @@ fn Case.model_storm(
 ) -> StormStanding {
   if @now < ended_at { return StormStanding { started_at, verdict: :snowing } }
 
-  // If it isn't clear as the storm ends, then only a pass can make it so.
-  passes = @reports.filter_map(each => if each is :pass(pass) { some(pass.at) } else { none })
-  chances = (passes + [ended_at]).filter(at => ended_at <= at <= @now).sorted()
+  // If it isn't clear as the storm ends, then only a pass or an inspection can make it so.
+  visits = @reports.filter_map(each => match each {
+    :pass(pass) => some(pass.at)
+    :inspection(inspection) => some(inspection.at)
+    else => none
+  })
+
+  chances = (visits + [ended_at]).filter(at => ended_at <= at <= @now).sorted()
   first_clear_at: Moment? =
     chances.first_where(now => roads.all(road => Case { ..self, now }.model_road(road).is_clear))
   due_at = ended_at + route.after_storm_minutes * 1m

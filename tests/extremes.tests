@@ -1,7 +1,7 @@
 // The claims only cover calls that return, so this looks for a panic at the ends of every range.
 import /src/snow-routes/board
 import /src/plan { Class, Length, Plan, Road, Route, SaltLifetime }
-import /src/reports { Drift, Pass, Report, Snowfall, Temperature }
+import /src/reports { Drift, Inspection, Pass, Report, Snowfall, Temperature }
 import /src/units { Minutes }
 import ./counties { Case }
 
@@ -14,6 +14,7 @@ test "no time, depth or distance is too large for a standing" (
   snowfall: Snowfall,
   reading: Temperature,
   pass: Pass,
+  inspection: Inspection,
   drifted_at: Moment,
   now: Moment,
 ) {
@@ -39,6 +40,13 @@ test "no time, depth or distance is too large for a standing" (
     :snowfall(snowfall),
     :temperature(Temperature { ..reading, zone: road.zone }),
     :pass(Pass { ..pass, lanes: ["served"], from_m: pass.from_m % length_m, to_m: length_m }),
+    :inspection(Inspection {
+      ..inspection,
+      road: road.name,
+      lanes: ["served"],
+      from_m: length_m,
+      to_m: inspection.to_m % length_m,
+    }),
     :drift(Drift { at: drifted_at, road: road.name }),
   ]
 

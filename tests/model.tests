@@ -4,7 +4,7 @@ import random
 import /src/county { County, Standing }
 import /src/helpers { minute }
 import /src/plan { Class, LaneNames, Plan, Road, Route, SaltLifetime }
-import /src/reports { Drift, Handover, Pass, Report, Snowfall, Temperature }
+import /src/reports { Drift, Handover, Inspection, Pass, Report, Snowfall, Temperature }
 import /src/storms { StormStanding, Verdict }
 import /src/units { Celsius, Millimeters }
 
@@ -83,10 +83,12 @@ fn random_road_report(edit rng: random.Rng) -> Report {
     salt: rng.below(2) == 0,
   }
 
-  match rng.below(10) {
+  mm = Millimeters.units(200 * rng.below(8))
+  match rng.below(13) {
     0 => :handover(Handover { at, route: road.route, truck })
     1 => :drift(Drift { at, road: road.name, lanes: pass.lanes, from_m, to_m })
     2 | 3 => :pass(Pass { ..pass, blade: :up })
+    4..=6 => :inspection(Inspection { at, road: road.name, lanes: pass.lanes, from_m, to_m, mm })
     else => :pass(pass)
   }
 }
@@ -117,7 +119,7 @@ data Meter { snow_mm: Int = 0, salt: Int = 0, is_drifted: Bool = false, waiting_
 fn history(reports: [Report], road: Road, lane: Str, position: Int, now: Int) -> List<Meter> {
   var meter = Meter {}, states = List<Meter>()
   for tick in 0..=now {
-    var is_plowed = false, is_salted = false, is_drifted = false
+    var is_plowed = false, is_salted = false, is_drifted = false, found_mm = List<Int>()
     for report in reports {
       match report {
         :pass(pass) if pass.at == minute(tick) and pass.road == road.name => {
@@ -131,12 +133,24 @@ fn history(reports: [Report], road: Road, lane: Str, position: Int, now: Int) ->
             name == road.name and lanes.has(lane) and (from_m <= position) != (to_m <= position)
           if at == minute(tick) and is_here { is_drifted = true }
         }
+        :inspection(found) if found.at == minute(tick) and found.road == road.name => {
+          if found.lanes.has(lane) and (found.from_m <= position) != (found.to_m <= position) {
+            found_mm.push(found.mm.units / 100)
+          }
+        }
         else => {}
       }
     }
 
     meter.snow_mm += snow_in_minute(reports, road.zone, tick)
     if is_plowed { meter = Meter {} }
+    if found_mm.max() is some(mm) {
+      meter.snow_mm = mm
+      if mm * 100 < class_of(road).plow_at_mm.units {
+        meter = Meter { ..meter, is_drifted: false, waiting_since: none }
+      }
+    }
+
     if is_salted { meter.salt = 16 }
     if is_drifted { meter.is_drifted = true }
     if meter.is_drifted or meter.snow_mm * 100 >= class_of(road).plow_at_mm.units {
