@@ -19,7 +19,10 @@ def hour(hours):
 
 
 def reports_for_storm(start):
-    """It snows 5 mm an hour for 12 hours, and every road is plowed at hours 5, 10 and 15."""
+    """It snows 5 mm an hour for 12 hours, and every road is plowed at hours 5, 10 and 15.
+
+    Each is found to hold deep snow at hour 30, and to be bare at hour 40.
+    """
     for zone in range(ZONES):
         for at in range(start, start + 12):
             yield {"type": "snowfall", "zone": f"z{zone}", "from": hour(at), "to": hour(at + 1), "mm": 5}
@@ -29,6 +32,10 @@ def reports_for_storm(start):
             for meter in range(0, 4000, 1000):
                 yield {"type": "pass", "at": at, "truck": "T1", "road": f"r{road}", "lanes": ["a", "b"],
                        "from_m": meter, "to_m": meter + 1000, "blade": "down", "salt": True}
+    for at, mm in ((hour(start + 30), 25), (hour(start + 40), 0)):
+        for road in range(ROADS):
+            yield {"type": "inspection", "at": at, "road": f"r{road}", "lanes": ["a", "b"],
+                   "from_m": 500, "to_m": 3500, "mm": mm}
 
 
 plan = {
@@ -53,6 +60,7 @@ with tempfile.NamedTemporaryFile("w") as plan_file:
 
 assert [(lane["road"], lane["lane"]) for lane in standing["overdue"]] == [("r7", "b")]
 assert standing["needing_supervisor"] == standing["overdue"]
+assert {lane["inspected_m"] for road in standing["roads"] for lane in road["lanes"]} == {3000}
 assert len(standing["routes"]) == ROUTES
 for route in standing["routes"]:
     outcomes = [(storm["verdict"], storm["first_clear_at"]) for storm in route["storms"]]

@@ -1,5 +1,6 @@
 // Draws small counties: a plan, and twelve hours of reports at odd times and rates.
 import random { Rng }
+import /src/conditions { LaneStanding, StretchStanding }
 import /src/county { County, Standing }
 import /src/helpers { minute }
 import /src/plan { Class, LaneNames, Plan, Road, Route, SaltLifetime }
@@ -239,4 +240,45 @@ test "snow that begins after a target was due neither moves it nor erases a miss
       }
     }
   }
+}
+
+fn stretch_at(lane: LaneStanding, meter: Int) -> StretchStanding {
+  lane.stretches.first_where(stretch => meter < stretch.to_m) else panic("it's on the road")
+}
+
+test "an inspection changes only its own meters, and a deep one puts off no wait" (seed: u64) {
+  var rng = random.new(seed)
+  case = random_case(edit rng)
+  found = random_inspection(edit rng, case.plan, case.plan.roads[0])
+  before = case.standing()
+  after = Case { ..case, reports: case.reports + [:inspection(found)] }.standing()
+  for i, road in case.plan.roads {
+    for j, lane in road.lanes {
+      for meter in 0..road.length_m {
+        was = stretch_at(before.roads[i].lanes[j], meter)
+        shown = stretch_at(after.roads[i].lanes[j], meter)
+        expect (shown.plowed_at, shown.salted_until) == (was.plowed_at, was.salted_until)
+
+        is_covered =
+          i == 0 and found.lanes.has(lane) and (found.from_m <= meter) != (found.to_m <= meter)
+        if not is_covered {
+          expect shown == StretchStanding { ..was, from_m: shown.from_m, to_m: shown.to_m }
+        } else if found.mm >= plowing_depth(case.plan, road) and was.waiting_since is some(since) {
+          expect shown.waiting_since is some(kept) and kept <= since
+        }
+      }
+    }
+  }
+}
+
+fn storm_times(standing: Standing) -> List<(Moment, Moment?, Moment?, Bool)> {
+  storms = standing.routes.flat_map(route => route.storms)
+  storms.map(storm => (storm.started_at, storm.ended_at, storm.due_at, storm.may_resume))
+}
+
+test "inspections neither start nor prolong a storm, and move no due time" (seed: u64) {
+  var rng = random.new(seed)
+  case = random_case(edit rng)
+  reports = case.reports.filter(report => report is not :inspection(_))
+  expect storm_times(Case { ..case, reports }.standing()) == storm_times(case.standing())
 }
