@@ -77,6 +77,9 @@ pub fn Replay.of(reported: [Event], length: Length, setting: Setting) -> Replay 
 
   var events = reported.filter(event => event.at <= setting.now)
 
+  // Sorting by time alone is quick, and leaves the full sort little to do.
+  events.sort_by_int(event => event.at.micros())
+
   // The span breaks ties, or the order of arrival would decide where the stretches are cut.
   events.sort_by(event => (event.at, event.action.rank(), event.span.from_m, event.span.to_m))
 
