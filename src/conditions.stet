@@ -8,10 +8,15 @@ import ./units { Meters, Millimeters }
 // All that a road's condition depends on, apart from what was done to its lanes.
 pub data Setting { class: read Class, snow: read Accumulation, salt: read SaltWear, now: Moment }
 
-// Returns what an inspection found plus the snow since, or without one, the snow since the plow.
-internal fn Setting.depth_since(self, plowed_at: Moment?, finding: Finding?, at: Moment) -> Depth {
+// What an inspection found plus the snow since, or without one, the snow since the plow.
+pub spec fn Setting.depth_since(self, plowed_at: Moment?, finding: Finding?, at: Moment) -> Int {
   found = finding else return @snow.depth_since(plowed_at, at)
   depth_of(found.mm) + @snow.depth_since(found.at, at)
+}
+
+fn Setting.depth_on(self, surface: Surface) -> Depth {
+  found = surface.last_finding else return @snow.depth_since(surface.plowed_at, @now)
+  depth_of(found.mm) + @snow.depth_since(found.at, @now)
 }
 
 // Whether a surface that has been left alone needs a pass at this moment.
@@ -90,7 +95,7 @@ fn Setting.assess_stretch(self, stretch: Stretch) -> StretchStanding {
   StretchStanding {
     from_m: span.from_m,
     to_m: span.to_m,
-    snow_mm: millimeters_of(@depth_since(surface.plowed_at, surface.last_finding, @now)),
+    snow_mm: millimeters_of(@depth_on(surface)),
     plowed_at: surface.plowed_at,
     salted_until: @salted_until(surface),
     inspected_at: surface.last_finding?.at,

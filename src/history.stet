@@ -1,7 +1,7 @@
 // Says what a lane's events have left on each meter, without putting them in order or applying
 // them. Only claims use this, and it's what replaying a lane is proved against.
-import ./lanes { Action, Event, Surface }
-import ./plan { PlowingDepth }
+import ./lanes { Action, Event, Finding, Surface }
+import ./plan { Class }
 
 spec fn did(event: Event, action: Action, meter: Int, until: Moment) -> Bool {
   event.action == action and event.span.has(meter) and event.at <= until
@@ -20,36 +20,117 @@ spec fn last_time(events: [Event], action: Action, meter: Int, until: Moment) ->
   events.filter(event => did(event, action, meter, until)).map(event => event.at).max()
 }
 
-// A plow removes what came before it, but not what came at the same moment.
-spec fn survives(at: Moment, plowed_at: Moment?) -> Bool {
-  if plowed_at is some(plowed) { plowed <= at } else { true }
+// A plow or a shallow finding removes what came before it, but not what came at the same moment.
+spec fn survives(at: Moment, cleared_at: Moment?) -> Bool {
+  if cleared_at is some(cleared) { cleared <= at } else { true }
 }
 
-// When the first drift that a plow didn't remove was reported on a meter.
-spec fn first_drift(events: [Event], plowed_at: Moment?, meter: Int, until: Moment) -> Moment? {
+// When the first drift that hasn't been removed was reported on a meter.
+spec fn first_drift(events: [Event], cleared_at: Moment?, meter: Int, until: Moment) -> Moment? {
   claim if result is some(first) {
-    survives(first, plowed_at)
+    survives(first, cleared_at)
       and any event in events { did(event, :drift, meter, until) and event.at == first }
   }
 
   claim every event in events {
-    if did(event, :drift, meter, until) and survives(event.at, plowed_at) {
+    if did(event, :drift, meter, until) and survives(event.at, cleared_at) {
       result is some(first) and first <= event.at
     }
   }
 
   events
-    .filter(event => did(event, :drift, meter, until) and survives(event.at, plowed_at))
+    .filter(event => did(event, :drift, meter, until) and survives(event.at, cleared_at))
     .map(event => event.at)
     .min()
 }
 
+// What an event found on a meter, if it was an inspection there.
+spec fn found_by(event: Event, meter: Int, until: Moment) -> Finding? {
+  :inspect(mm) = event.action else return none
+  if event.span.has(meter) and event.at <= until { Finding { at: event.at, mm } } else { none }
+}
+
+spec fn found_deep(event: Event, class: Class, meter: Int, until: Moment) -> Bool {
+  found_by(event, meter, until) is some(found) and found.mm >= class.plow_at_mm
+}
+
+// The latest finding on a meter, and of those from one moment, the deepest.
+spec fn last_finding(events: [Event], meter: Int, until: Moment) -> Finding? {
+  claim if result is not none {
+    any event in events { found_by(event, meter, until) == result }
+  }
+
+  claim every event in events {
+    if found_by(event, meter, until) is some(found) {
+      result is some(last) and (found.at, found.mm.units) <= (last.at, last.mm.units)
+    }
+  }
+
+  events.filter_map(event => found_by(event, meter, until)).max_by(each => (each.at, each.mm.units))
+}
+
+spec fn was_found_deep(events: [Event], class: Class, meter: Int, at: Moment) -> Bool {
+  any event in events { event.at == at and found_deep(event, class, meter, at) }
+}
+
+// The latest finding on a meter from a moment at which none was deep.
+spec fn last_shallow(events: [Event], class: Class, meter: Int, until: Moment) -> Finding? {
+  claim if result is some(last) {
+    not was_found_deep(events, class, meter, last.at)
+      and any event in events { found_by(event, meter, until) == result }
+  }
+
+  claim every event in events {
+    if found_by(event, meter, until) is some(found)
+        and not was_found_deep(events, class, meter, found.at) {
+      result is some(last) and (found.at, found.mm.units) <= (last.at, last.mm.units)
+    }
+  }
+
+  last_finding(
+    events.filter(each => not was_found_deep(events, class, meter, each.at)),
+    meter,
+    until,
+  )
+}
+
+// When the first deep finding that hasn't been removed was made on a meter.
+spec fn first_deep(
+  events: [Event],
+  class: Class,
+  cleared_at: Moment?,
+  meter: Int,
+  until: Moment,
+) -> Moment? {
+  claim if result is some(first) {
+    survives(first, cleared_at)
+      and any event in events { found_deep(event, class, meter, until) and event.at == first }
+  }
+
+  claim every event in events {
+    if found_deep(event, class, meter, until) and survives(event.at, cleared_at) {
+      result is some(first) and first <= event.at
+    }
+  }
+
+  events
+    .filter(event => found_deep(event, class, meter, until) and survives(event.at, cleared_at))
+    .map(event => event.at)
+    .min()
+}
+
+spec fn unless_plowed(finding: Finding?, plowed_at: Moment?) -> Finding? {
+  if finding is some(found) and survives(found.at, plowed_at) { finding } else { none }
+}
+
 // What's on a meter at a moment, by all the events up to then.
-pub spec fn surface_from(events: [Event], meter: Int, at: Moment) -> Surface {
+pub spec fn surface_from(events: [Event], class: Class, meter: Int, at: Moment) -> Surface {
   opaque
 
   plowed_at = last_time(events, :plow, meter, at)
   salted_at = last_time(events, :salt, meter, at)
+  shallow = unless_plowed(last_shallow(events, class, meter, at), plowed_at)
+  cleared_at = shallow?.at else plowed_at
   Surface {
     plowed_at,
     salted_at: if salted_at is some(salted) and survives(salted, plowed_at) {
@@ -57,12 +138,21 @@ pub spec fn surface_from(events: [Event], meter: Int, at: Moment) -> Surface {
     } else {
       none
     },
-    drifted_at: first_drift(events, plowed_at, meter, at),
+    drifted_at: first_drift(events, cleared_at, meter, at),
+    last_finding: unless_plowed(last_finding(events, meter, at), plowed_at),
+    last_shallow: shallow,
+    found_deep_at: first_deep(events, class, cleared_at, meter, at),
   }
 }
 
 // Neither the order of the events matters, nor their repeats, nor any that came later.
-pub proof fn same_events_same_surface(a: [Event], b: [Event], meter: Int, at: Moment) {
+pub proof fn same_events_same_surface(
+  a: [Event],
+  b: [Event],
+  class: Class,
+  meter: Int,
+  at: Moment,
+) {
   require every event in a {
     if event.at <= at { b.has(event) }
   }
@@ -71,42 +161,110 @@ pub proof fn same_events_same_surface(a: [Event], b: [Event], meter: Int, at: Mo
     if event.at <= at { a.has(event) }
   }
 
-  claim surface_from(a, meter, at) == surface_from(b, meter, at)
+  claim surface_from(a, class, meter, at) == surface_from(b, class, meter, at)
+
+  same_but_for_salt(a, b, class, meter, at)
+  prove last_time(b, :salt, meter, at) == last_time(a, :salt, meter, at)
+}
+
+// Salt changes nothing else on a meter, and nor does what's done to other meters.
+pub proof fn same_but_for_salt(a: [Event], b: [Event], class: Class, meter: Int, at: Moment) {
+  require every event in a {
+    if event.action is not :salt and event.span.has(meter) and event.at <= at { b.has(event) }
+  }
+
+  require every event in b {
+    if event.action is not :salt and event.span.has(meter) and event.at <= at { a.has(event) }
+  }
+
+  claim Surface { ..surface_from(a, class, meter, at), salted_at: none }
+    == Surface { ..surface_from(b, class, meter, at), salted_at: none }
 
   plowed_at = last_time(a, :plow, meter, at)
   prove last_time(b, :plow, meter, at) == plowed_at
-  prove first_drift(b, plowed_at, meter, at) == first_drift(a, plowed_at, meter, at)
+  prove last_finding(b, meter, at) == last_finding(a, meter, at)
+  prove every then: Moment {
+    if then <= at {
+      was_found_deep(b, class, meter, then) == was_found_deep(a, class, meter, then)
+    }
+  }
+
+  prove last_shallow(b, class, meter, at) == last_shallow(a, class, meter, at)
+
+  cleared_at = unless_plowed(last_shallow(a, class, meter, at), plowed_at)?.at else plowed_at
+  prove first_drift(b, cleared_at, meter, at) == first_drift(a, cleared_at, meter, at)
+  prove first_deep(b, class, cleared_at, meter, at) == first_deep(a, class, cleared_at, meter, at)
 }
 
 // Whether one event may be applied before another.
 pub spec fn may_precede(a: Event, b: Event) -> Bool {
-  a.at < b.at or (a.at == b.at and (a.action is :plow or b.action is not :plow))
+  a.at < b.at or (a.at == b.at and a.action.rank() <= b.action.rank())
 }
 
 // After its last event, a meter stays as it was left.
-pub proof fn stays_as_left(events: [Event], meter: Int, a: Moment, b: Moment) {
+pub proof fn stays_as_left(events: [Event], class: Class, meter: Int, a: Moment, b: Moment) {
   require every event in events { event.at <= a and event.at <= b }
-  claim surface_from(events, meter, a) == surface_from(events, meter, b)
+  claim surface_from(events, class, meter, a) == surface_from(events, class, meter, b)
 }
 
 // If the events are in order, then `Surface.after` gets there one event at a time.
-pub proof fn one_more_event(
-  done: [Event],
-  next: Event,
-  meter: Int,
-  at: Moment,
-  plow_at_mm: PlowingDepth,
-) {
+pub proof fn one_more_event(done: [Event], next: Event, class: Class, meter: Int, at: Moment) {
   require done.size < Size.max_items()
   require every event in done { may_precede(event, next) }
 
-  spec was = surface_from(done, meter, at)
-  claim surface_from(done + [next], meter, at)
-    == if next.span.has(meter) and next.at <= at { was.after(next, plow_at_mm) } else { was }
+  spec was = surface_from(done, class, meter, at)
+  claim surface_from(done + [next], class, meter, at)
+    == if next.span.has(meter) and next.at <= at { was.after(next, class.plow_at_mm) } else { was }
 
   all = done + [next]
   prove last_time(all, :plow, meter, at)
     == if did(next, :plow, meter, at) { some(next.at) } else { last_time(done, :plow, meter, at) }
   prove last_time(all, :salt, meter, at)
     == if did(next, :salt, meter, at) { some(next.at) } else { last_time(done, :salt, meter, at) }
+  one_more_finding(done, next, class, meter, at)
+
+  plowed_at = last_time(all, :plow, meter, at)
+  cleared_at = unless_plowed(last_shallow(all, class, meter, at), plowed_at)?.at else plowed_at
+  one_more_cause(done, next, class, cleared_at, meter, at)
+}
+
+// A finding counts unless a deeper one from its moment came first.
+proof fn one_more_finding(done: [Event], next: Event, class: Class, meter: Int, at: Moment) {
+  require done.size < Size.max_items()
+  require every event in done { may_precede(event, next) }
+
+  spec found = found_by(next, meter, at)
+  spec counts = found is not none and last_finding(done, meter, at)?.at != next.at
+  spec is_shallow = counts and not found_deep(next, class, meter, at)
+  claim last_finding(done + [next], meter, at)
+    == if counts { found } else { last_finding(done, meter, at) }
+  claim last_shallow(done + [next], class, meter, at)
+    == if is_shallow { found } else { last_shallow(done, class, meter, at) }
+
+  prove every then: Moment {
+    was_found_deep(done + [next], class, meter, then)
+      == (was_found_deep(done, class, meter, then)
+        or (next.at == then and found_deep(next, class, meter, then)))
+  }
+}
+
+// A drift or a deep finding is the first of its kind if no earlier one is left.
+proof fn one_more_cause(
+  done: [Event],
+  next: Event,
+  class: Class,
+  cleared_at: Moment?,
+  meter: Int,
+  at: Moment,
+) {
+  require done.size < Size.max_items()
+  require every event in done { event.at <= next.at }
+
+  spec is_left = survives(next.at, cleared_at)
+  spec drifted_at = if is_left and did(next, :drift, meter, at) { some(next.at) } else { none }
+  spec deep_at = if is_left and found_deep(next, class, meter, at) { some(next.at) } else { none }
+  claim first_drift(done + [next], cleared_at, meter, at)
+    == (first_drift(done, cleared_at, meter, at) else drifted_at)
+  claim first_deep(done + [next], class, cleared_at, meter, at)
+    == (first_deep(done, class, cleared_at, meter, at) else deep_at)
 }

@@ -178,6 +178,13 @@ fn Lane.cover(edit self, first: Int, end: Int, event: Event, plow_at_mm: Plowing
   claim @follows(old self, event, plow_at_mm)
 
   for i in first..end {
+    // Just the stretches so far have changed, and none has moved.
+    invariant @stretches.size == (old @stretches).size and every j, was in old @stretches {
+      @stretches[j].span == was.span
+        and @stretches[j].surface
+          == if first <= j < i { was.surface.after(event, plow_at_mm) } else { was.surface }
+    }
+
     @stretches[i].surface = @stretches[i].surface.after(event, plow_at_mm)
   }
 }

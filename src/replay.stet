@@ -5,29 +5,33 @@ import ./conditions { LaneStanding, Setting, StretchStanding, lane_needs_pass, n
 import ./history { may_precede, surface_from }
 import ./lanes { Event, Lane, Stretch, Surface }
 import ./periods { Period, covers }
-import ./plan { Length }
+import ./plan { Class, Length }
 import ./snow
 
 // `waits` covers each moment so far at which the lane wasn't clear. Its periods may overlap.
 pub data Replay { lane: Lane, waits: List<Period> = [] }
 
 // Whether each meter of a lane is as its events had left it at this moment.
-pub spec fn shows(lane: Lane, events: [Event], at: Moment) -> Bool {
-  every meter in 0..lane.length { lane.surface_at(meter) == surface_from(events, meter, at) }
+pub spec fn shows(lane: Lane, events: [Event], class: Class, at: Moment) -> Bool {
+  every meter in 0..lane.length {
+    lane.surface_at(meter) == surface_from(events, class, meter, at)
+  }
 }
 
 // Whether any meter of a lane needed a pass at this moment, by its events up to then.
 pub spec fn was_waiting(setting: Setting, events: [Event], length: Int, at: Moment) -> Bool {
   opaque
 
-  any meter in 0..length { needs_pass(setting, surface_from(events, meter, at), at) }
+  any meter in 0..length {
+    needs_pass(setting, surface_from(events, setting.class, meter, at), at)
+  }
 }
 
 spec fn is_true_of_its_meters(stretch: StretchStanding, events: [Event], setting: Setting) -> Bool {
   opaque
 
   every meter in stretch.from_m..stretch.to_m {
-    stretch.describes(setting, surface_from(events, meter, setting.now))
+    stretch.describes(setting, surface_from(events, setting.class, meter, setting.now))
   }
 }
 
@@ -47,7 +51,7 @@ pub spec fn is_true_to(
   // Its wait runs from when the first of the meters that still need a pass got that way.
   has_right_wait = every at: Moment {
     (standing.waiting_since is some(since) and since <= at) == any meter in 0..length {
-      needs_pass(setting, surface_from(events, meter, now), min(at, now))
+      needs_pass(setting, surface_from(events, setting.class, meter, now), min(at, now))
     }
   }
 
@@ -68,7 +72,7 @@ pub spec fn is_true_to(
 
 pub fn Replay.of(reported: [Event], length: Length, setting: Setting) -> Replay {
   // Each meter ends up as its events say, however they arrived.
-  claim result.lane.length == length and shows(result.lane, reported, setting.now)
+  claim result.lane.length == length and shows(result.lane, reported, setting.class, setting.now)
 
   // No moment of waiting is lost, and none is made up.
   claim every at: Moment {
@@ -119,7 +123,7 @@ fn Replay.apply(edit self, event: Event, setting: Setting) {
       keeps_wait(self, setting, at) == keeps_wait(old self, setting, at)
     }
   } by {
-    only_a_plow_ends_a_wait(old @lane, @lane, event, setting, at)
+    ends_no_other_wait(old @lane, @lane, event, setting, at)
   }
 }
 

@@ -1,11 +1,11 @@
 // Keeps the passes, drifts and inspections that were reported on one road, and replays them.
 part road_rules
 
-import ./conditions { NamedLane, RoadStanding, Setting }
+import ./conditions { NamedLane, RoadStanding, Setting, needs_pass }
 import ./history { surface_from }
 import ./lanes { Action, Event }
 import ./periods { Period, covers }
-import ./plan { Road }
+import ./plan { Class, Road }
 import ./replay { Replay, is_true_to, shows, was_waiting }
 import ./reports { Drift, Inspection, Pass, Refusal }
 import ./snow { Fall }
@@ -166,7 +166,7 @@ pub fn RoadLog.assess(self, setting: Setting) -> Assessment {
     invariant replayed.size == done and every i, each in replayed {
       each.name == @lanes[i].name
         and each.lane.length == @road.length_m
-        and shows(each.lane, @lanes[i].events, setting.now)
+        and shows(each.lane, @lanes[i].events, setting.class, setting.now)
     }
 
     // The waits are those of the lanes so far.

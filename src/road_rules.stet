@@ -14,7 +14,8 @@ pub proof fn a_drift_reopens_a_road(was: RoadLog, log: RoadLog, drift: Drift, se
   }
 }
 
-// One meter of a drift that no plow has covered since is enough to keep a road from being clear.
+// One meter of a drift that hasn't been plowed or found shallow since keeps a road from being
+// clear.
 proof fn a_drift_stays_until_plowed(
   log: RoadLog,
   lane: LaneLog,
@@ -26,12 +27,14 @@ proof fn a_drift_stays_until_plowed(
   require log.lanes.has(lane), lane.events.has(drift), drift.action is :drift, drift.at <= at
   require drift.span.has(meter), meter < log.road.length_m
   require not any event in lane.events {
-    event.action is :plow and event.span.has(meter) and drift.at < event.at <= at
+    is_shallow = event.action is :inspect(mm) and mm < setting.class.plow_at_mm
+    (event.action is :plow or is_shallow) and event.span.has(meter) and drift.at < event.at <= at
   }
 
   claim not log.was_clear(setting, at)
 
-  prove surface_from(lane.events, meter, at).drifted_at is some(since) and since <= at
+  prove surface_from(lane.events, setting.class, meter, at).drifted_at is some(since)
+    and since <= at
 }
 
 // A truck with its blade up neither clears a road nor reopens it, even if it spreads salt.
@@ -67,11 +70,14 @@ proof fn salt_changes_no_wait(
   claim was_waiting(setting, all, length, at) == was_waiting(setting, events, length, at)
 
   prove every meter in 0..length {
-    surface_from(all, meter, at).plowed_at == surface_from(events, meter, at).plowed_at
+    needs_pass(setting, surface_from(all, setting.class, meter, at), at)
+      == needs_pass(setting, surface_from(events, setting.class, meter, at), at)
+  } by {
+    history.same_but_for_salt(all, events, setting.class, meter, at)
   }
 }
 
-// No pass or drift changes whether a road was clear before it.
+// No pass, drift or inspection changes whether a road was clear before it.
 pub proof fn the_past_is_kept(
   was: RoadLog,
   log: RoadLog,
@@ -85,10 +91,11 @@ pub proof fn the_past_is_kept(
 
   prove every i, lane in log.lanes {
     every meter in 0..log.road.length_m {
-      surface_from(lane.events, meter, at) == surface_from(was.lanes[i].events, meter, at)
+      surface_from(lane.events, setting.class, meter, at)
+        == surface_from(was.lanes[i].events, setting.class, meter, at)
     }
   } by {
-    history.same_events_same_surface(lane.events, was.lanes[i].events, meter, at)
+    history.same_events_same_surface(lane.events, was.lanes[i].events, setting.class, meter, at)
   }
 }
 
@@ -103,17 +110,18 @@ pub proof fn later_snow_keeps_the_past(log: RoadLog, a: Setting, b: Setting, at:
 
   prove every lane in log.lanes {
     every meter in 0..log.road.length_m {
-      plowed_at = surface_from(lane.events, meter, at).plowed_at
-      a.snow.depth_since(plowed_at, at) == b.snow.depth_since(plowed_at, at)
+      surface = surface_from(lane.events, a.class, meter, at)
+      needs_pass(a, surface, at) == needs_pass(b, surface, at)
     }
   } by {
-    snow.later_snow_adds_nothing(a.snow, b.snow, surface_from(lane.events, meter, at).plowed_at, at)
+    left = surface_from(lane.events, a.class, meter, at)
+    snow.later_snow_adds_nothing(a.snow, b.snow, left.last_shallow?.at else left.plowed_at, at)
   }
 }
 
 // Salt only counts where a truck spread it, and no plow has been since.
-pub proof fn plowed_salt_never_counts(events: [Event], meter: Int, at: Moment) {
-  claim if surface_from(events, meter, at).salted_at is some(spread) {
+pub proof fn plowed_salt_never_counts(events: [Event], class: Class, meter: Int, at: Moment) {
+  claim if surface_from(events, class, meter, at).salted_at is some(spread) {
     spread <= at
       and (any event in events {
         event.action is :salt and event.span.has(meter) and event.at == spread

@@ -9,7 +9,7 @@ spec fn keeps_wait(replay: Replay, setting: Setting, at: Moment) -> Bool {
 spec fn has_replayed(replay: Replay, done: [Event], setting: Setting) -> Bool {
   opaque
 
-  shows(replay.lane, done, setting.now)
+  shows(replay.lane, done, setting.class, setting.now)
     and (every event in done { event.at <= setting.now })
     and (every at: Moment {
       if covers(replay.waits, at) {
@@ -56,13 +56,13 @@ proof fn stays_right(before: Replay, after: Replay, done: [Event], next: Event, 
   all = done + [next]
   length = after.lane.length
   prove every at: Moment {
-    if next.at <= at { shows(after.lane, all, at) }
+    if next.at <= at { shows(after.lane, all, setting.class, at) }
   } by {
     prove every meter in 0..length {
-      after.lane.surface_at(meter) == surface_from(all, meter, at)
+      after.lane.surface_at(meter) == surface_from(all, setting.class, meter, at)
     } by {
-      history.one_more_event(done, next, meter, at, setting.class.plow_at_mm)
-      history.stays_as_left(done, meter, at, setting.now)
+      history.one_more_event(done, next, setting.class, meter, at)
+      history.stays_as_left(done, setting.class, meter, at, setting.now)
     }
   }
 
@@ -72,7 +72,7 @@ proof fn stays_right(before: Replay, after: Replay, done: [Event], next: Event, 
     }
   } by {
     prove every meter in 0..length {
-      surface_from(all, meter, at) == surface_from(done, meter, at)
+      surface_from(all, setting.class, meter, at) == surface_from(done, setting.class, meter, at)
     }
   }
 
@@ -95,7 +95,8 @@ proof fn order_is_ignored(a: [Event], b: [Event], length: Int, setting: Setting)
   }
 
   claim every meter in 0..length {
-    surface_from(a, meter, setting.now) == surface_from(b, meter, setting.now)
+    surface_from(a, setting.class, meter, setting.now)
+      == surface_from(b, setting.class, meter, setting.now)
   }
 
   claim every at: Moment {
@@ -106,17 +107,21 @@ proof fn order_is_ignored(a: [Event], b: [Event], length: Int, setting: Setting)
 
   prove every at: Moment {
     if at <= setting.now {
-      every meter in 0..length { surface_from(a, meter, at) == surface_from(b, meter, at) }
+      every meter in 0..length {
+        surface_from(a, setting.class, meter, at) == surface_from(b, setting.class, meter, at)
+      }
     }
   } by {
-    prove every meter in 0..length { surface_from(a, meter, at) == surface_from(b, meter, at) } by {
-      history.same_events_same_surface(a, b, meter, at)
+    prove every meter in 0..length {
+      surface_from(a, setting.class, meter, at) == surface_from(b, setting.class, meter, at)
+    } by {
+      history.same_events_same_surface(a, b, setting.class, meter, at)
     }
   }
 }
 
 pub proof fn waits_as_shown(lane: Lane, events: [Event], setting: Setting, at: Moment) {
-  require shows(lane, events, at)
+  require shows(lane, events, setting.class, at)
   claim lane_needs_pass(setting, lane, at) == was_waiting(setting, events, lane.length, at)
 
   by_the_meter(lane, 0, lane.length, setting, at)
@@ -138,20 +143,15 @@ proof fn by_the_meter(lane: Lane, from_m: Int, to_m: Int, setting: Setting, at: 
   }
 }
 
-proof fn only_a_plow_ends_a_wait(
-  before: Lane,
-  after: Lane,
-  event: Event,
-  setting: Setting,
-  at: Moment,
-) {
+proof fn ends_no_other_wait(before: Lane, after: Lane, event: Event, setting: Setting, at: Moment) {
   require after.follows(before, event, setting.class.plow_at_mm)
   require at < event.at and event.span.to_m <= before.length
   claim lane_needs_pass(setting, before, at)
     == (lane_needs_pass(setting, after, at)
-      or (event.action is :plow and any stretch in before.stretches {
-        stretch.span.overlaps(event.span) and needs_pass(setting, stretch.surface, at)
-      }))
+      or (event.action.may_end_a_wait(setting.class.plow_at_mm)
+        and any stretch in before.stretches {
+          stretch.span.overlaps(event.span) and needs_pass(setting, stretch.surface, at)
+        }))
 
   snow.none_before_a_pass(setting.snow, event.at, at)
 
@@ -166,12 +166,12 @@ pub proof fn stands_as_shown(
   events: [Event],
   setting: Setting,
 ) {
-  require shows(lane, events, setting.now), standing.describes(setting, lane)
+  require shows(lane, events, setting.class, setting.now), standing.describes(setting, lane)
   claim is_true_to(standing, events, lane.length, setting)
 
   prove every at: Moment {
     lane_needs_pass(setting, lane, at) == any meter in 0..lane.length {
-      needs_pass(setting, surface_from(events, meter, setting.now), at)
+      needs_pass(setting, surface_from(events, setting.class, meter, setting.now), at)
     }
   } by {
     by_the_meter(lane, 0, lane.length, setting, at)
