@@ -196,6 +196,43 @@ pub proof fn same_but_for_salt(a: [Event], b: [Event], class: Class, meter: Int,
   prove first_deep(b, class, cleared_at, meter, at) == first_deep(a, class, cleared_at, meter, at)
 }
 
+spec fn is_no_later(a: Moment?, b: Moment?) -> Bool {
+  if b is some(second) { a is some(first) and first <= second } else { true }
+}
+
+// More deep findings remove nothing from a meter, except a shallow one that they take the place of.
+pub proof fn with_deep_findings(
+  events: [Event],
+  all: [Event],
+  class: Class,
+  meter: Int,
+  at: Moment,
+) {
+  require every event in events { all.has(event) }
+  require every event in all {
+    events.has(event) or (event.action is :inspect(mm) and mm >= class.plow_at_mm)
+  }
+
+  spec before = surface_from(events, class, meter, at)
+  spec after = surface_from(all, class, meter, at)
+  claim after.plowed_at == before.plowed_at
+  claim is_no_later(after.drifted_at, before.drifted_at)
+  claim is_no_later(after.found_deep_at, before.found_deep_at)
+  claim after.last_shallow == before.last_shallow
+    or (before.last_shallow is some(shallow) and is_no_later(after.found_deep_at, shallow.at))
+
+  prove last_time(all, :plow, meter, at) == last_time(events, :plow, meter, at)
+  prove every then: Moment {
+    if was_found_deep(events, class, meter, then) { was_found_deep(all, class, meter, then) }
+  }
+
+  (was, kept) = (last_shallow(events, class, meter, at), last_shallow(all, class, meter, at))
+  prove kept == was
+    or (was is some(lost)
+      and was_found_deep(all, class, meter, lost.at)
+      and survives(lost.at, kept?.at))
+}
+
 // Whether one event may be applied before another.
 pub spec fn may_precede(a: Event, b: Event) -> Bool {
   a.at < b.at or (a.at == b.at and a.action.rank() <= b.action.rank())

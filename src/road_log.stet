@@ -1,5 +1,5 @@
 // Keeps the passes, drifts and inspections that were reported on one road, and replays them.
-part road_rules
+part road_rules, inspection_rules
 
 import ./conditions { NamedLane, RoadStanding, Setting, needs_pass }
 import ./history { surface_from }
@@ -9,7 +9,7 @@ import ./plan { Class, Road }
 import ./replay { Replay, is_true_to, shows, was_waiting }
 import ./reports { Drift, Inspection, Pass, Refusal }
 import ./snow { Fall }
-import ./units { Meters, Name, Span }
+import ./units { Meters, Millimeters, Name, Span }
 
 // The events are in the order in which they arrived.
 data LaneLog { name: Name, events: List<Event> = [] }
