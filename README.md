@@ -1,11 +1,11 @@
 # Snow Route Service Standing
 
-A Stet library, with a small command, that folds snowfall, plow passes, salt and drifts into the
-condition of each lane. It lists the lanes that are overdue, those that need a supervisor, and when
-each route first met its after-storm target. [NOTES.md](NOTES.md) says how we read the spec.
+A Stet library, with a small command, that folds snowfall, plow passes, salt, drifts and inspections
+into the condition of each lane. It lists the lanes that are overdue, those that need a supervisor,
+and when each route first met its after-storm target. [NOTES.md](NOTES.md) says how we read the spec.
 
 The estimate has no melting, by salt or by a thaw, so snow that's never plowed carries into the next
-storm.
+storm. When a road has less snow than the estimate shows, or more, enter an inspection.
 
 ## The command
 
@@ -47,10 +47,31 @@ The board shows whole minutes, but verdicts go by the exact times. So a route th
 | `temperature` | `at`, `zone`, `celsius` | |
 | `pass` | `at`, `truck`, `road`, `lanes`, `from_m`, `to_m`, `blade` (`"up"` or `"down"`) | `salt`, which is false if it's left out |
 | `drift` | `at`, `road` | `lanes`, `from_m` and `to_m`, or else it covers the whole road |
+| `inspection` | `at`, `road`, `lanes`, `from_m`, `to_m`, `mm` | |
 | `handover` | `at`, `route`, `truck` | |
 
 Times are RFC 3339, with any offset, and distances are whole meters from a road's start. Depths and
 temperatures have up to two decimal places, and a depth is at most 100,000 mm.
+
+**An inspection** corrects the estimate. Its `mm` is the deepest snow found on its lanes and stretch,
+drifts included, and 0 means bare:
+
+    {"type": "inspection", "at": "2027-01-07T08:50:00Z", "road": "Main St", "lanes": ["west"], "from_m": 3000, "to_m": 4000, "mm": 3}
+
+Every meter that it covers then has that depth plus the snow that falls afterward, until it's next
+plowed or inspected.
+
+| It finds | A meter's wait | Its earlier drifts |
+|-|-|-|
+| Less than the plowing depth | Ends, until the snow reaches that depth or there's a new drift | Are removed |
+| The plowing depth or more | Goes on from when it began, or else starts at the inspection | Stay |
+
+It changes neither the salt, the last plowing, a storm's end nor a due time. At one moment a plow comes
+first, only the deeper of two inspections counts, and a drift stays. So a second report for the same
+moment can't lower a depth that was entered too high.
+
+The board's "inspected" column, and a lane's `inspected_m`, give the length whose depth rests on an
+inspection. Just those stretches have `inspected_at` and `inspected_mm`.
 
 ## The library
 
@@ -70,19 +91,20 @@ pub fn lanes_to_escalate(plan: Plan, reports: [Report], now: Moment) -> List<Tex
 ## What's proved, and what's only tested
 
 The proofs start at a `Plan` and `Report`s, stop at a `Standing`, and cover the calls that return.
-[src/history.stet](src/history.stet) says what a lane's passes and drifts leave on each meter, in
-whatever order they arrived, and the standing is proved against that.
+[src/history.stet](src/history.stet) says what a lane's passes, drifts and inspections leave on each
+meter, in whatever order they arrived, and the standing is proved against that.
 
 | Proved | Where the proof stops, and tests take over |
 |-|-|
 | A plan is accepted just if it lists nothing twice, and has the class, zone and route of each road. A report is accepted just if the plan has its place, it fits the road, and it clashes with no earlier snowfall or handover. One that's refused changes nothing. | The reason that a refusal gives |
-| A pass or a drift is noted at its own time, on just its own road, lanes and stretch, and all that was noted before is kept. A pass plows just if its blade was down, and salts just if it spread salt. | |
-| Every meter of every lane shows its last plowing, its first drift since, and the snow that has fallen in its zone since. The order of the passes and drifts doesn't matter, nor do repeats or later ones. Each snowfall counts once, at an even rate. | That the whole standing is the same in any order, down to where the stretches are cut |
+| A pass, a drift or an inspection is noted at its own time, on just its own road, lanes and stretch, and all that was noted before is kept. A pass plows just if its blade was down, and salts just if it spread salt. | |
+| Every meter of every lane shows its last plowing, its latest inspection since (the deepest, in a tie), and its first drift that hasn't been removed. Its depth is what that inspection found plus the snow in its zone since, or without one, the snow since the plowing. The order of the passes, drifts and inspections doesn't matter, nor do repeats or later ones. Each snowfall counts once, at an even rate. | That the whole standing is the same in any order, down to where the stretches are cut |
 | Salt counts only where a truck spread it and no plow has been since, and until the time that it's found to wear away. | Finding that time from the zone's temperatures. Just some steps of it are proved: a temperature gets the right row of the table, salt lasts for between the shortest and the longest of its lifetimes (less rounding), and it doesn't outlast a later lifetime of zero. |
-| A road is clear just when no meter of any lane has a drift, or snow that reaches its class's plowing depth. A lane's wait runs from when the first of those meters got that way. A drift reopens a road until all of it is plowed, and a raised blade clears nothing. | |
+| A road is clear just when no meter of any lane has a drift, or snow that reaches its class's plowing depth. A lane's wait runs from when the first of those meters got that way. A drift reopens a road until all of it is plowed or found below the plowing depth, and a raised blade clears nothing. | |
+| An inspection changes no meter outside its own lanes and stretch, or before its own time, and no meter's salt or last plowing. One that finds the plowing depth or more leaves its meters waiting, and never ends or restarts a wait, or removes a drift. If a moment's deepest finding on a meter is less, that meter is then clear, unless it drifted at the same moment. | That the whole standing for an earlier time is the same, down to where the stretches are cut |
 | The county lists every lane that has waited longer than its own class allows, and no other, with when it began to wait and when it was due, earliest due first. Each needs a supervisor just if it has waited longer than that time too. | The order of lanes that were due at the same moment |
 | Each route is shown with the truck of its latest handover so far. A handover changes nothing that the roads' standings, the two lists and the storms are worked out from. | |
-| A route's storms are the snowfalls in its own roads' zones, joined across just the lulls that are no longer than both the plan's gap and the route's own target. One that has ended may resume for just that long. After each, the route is first clear at the first moment when all its roads were. It's due by its own target, and its verdict follows from those times. No pass or drift changes whether a road was clear before it. | |
+| A route's storms are the snowfalls in its own roads' zones, joined across just the lulls that are no longer than both the plan's gap and the route's own target. One that has ended may resume for just that long. After each, the route is first clear at the first moment when all its roads were. It's due by its own target, and its verdict follows from those times. No pass, drift or inspection changes whether a road was clear before it. | |
 | Snow that begins after a route's target was due doesn't change that storm's end or due time. Nor does it turn "missed" or "met late" into "met", "pending" or "snowing", then or at any later time. | |
 
 All that the command reads and prints is only tested. Overflows, indexes and lookups by name that the
@@ -92,8 +114,9 @@ compiler can't prove safe are checked as the program runs, and would panic.
 |-|-|
 | tests/exact_model.tests | Compares every field of a standing with a model, on random plans, at odd times and rates, and a microsecond either side of a change. It rounds snow and salt as the library does. |
 | tests/model.tests | Compares one plan with a model that steps through each minute on each meter, and needs no rounding |
-| tests/counties.tests | Draws the random plans, and tries late, repeated and later reports on them, and snow after a target was due |
+| tests/counties.tests | Draws the random plans, and tries late, repeated and later reports on them, snow after a target was due, and one more inspection |
 | tests/resuming_snow.tests | Tries snow that resumes before, at and after a due time, on the demo's plan |
+| tests/inspections.tests | Tries inspections that raise and lower the estimate, or tie with other reports, on the demo's plan |
 | tests/extremes.tests | Looks for a panic at the largest times, depths and distances |
 | test/add.sh | Adds the library to a new project, and runs a program that uses it |
 | test/season.py | Runs a winter of 2,000 roads and half a million reports through the built program, which takes it about a second |
