@@ -193,6 +193,7 @@ pub fn RoadLog.assess(self, setting: Setting) -> Assessment {
     conditions.lane_needs_pass(setting, replayed[i].lane, setting.now)
       == was_waiting(setting, log.events, @road.length_m, setting.now)
   } by {
+    // A lane's stretches need a pass just if its meters do.
     replay.waits_as_shown(replayed[i].lane, log.events, setting, setting.now)
   }
 

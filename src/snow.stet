@@ -165,7 +165,7 @@ proof fn same_falls_same_total(a: Accumulation, b: Accumulation, at: Moment) {
   begun_b = b.falls().filter(fall => fall.from <= at)
   same_members_sorted(begun_a, begun_b, (x, y) => x.from < y.from)
   only_begun_falls_count(a.falls(), at)
-  only_begun_falls_count(b.falls(), at)
+  only_begun_falls_count(b.falls(), at)  // The same goes for the other total.
 }
 
 proof fn only_begun_falls_count(falls: [Fall], at: Moment) {
