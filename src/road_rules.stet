@@ -10,13 +10,13 @@ pub proof fn a_drift_reopens_a_road(was: RoadLog, log: RoadLog, drift: Drift, se
   names = drift.lanes else was.road.lanes
   event = event_between(drift.at, :drift, drift.from_m, drift.to_m else was.road.length_m)[0]
   if was.road.lanes.find(names[0]) is some(i) {
-    a_drift_stays_until_plowed(log, log.lanes[i], event, event.span.from_m, setting, drift.at)
+    a_drift_stays_until_removed(log, log.lanes[i], event, event.span.from_m, setting, drift.at)
   }
 }
 
 // One meter of a drift that hasn't been plowed or found shallow since keeps a road from being
 // clear.
-proof fn a_drift_stays_until_plowed(
+proof fn a_drift_stays_until_removed(
   log: RoadLog,
   lane: LaneLog,
   drift: Event,
