@@ -19,6 +19,10 @@ None.
 9. An inspection changes the condition of no meter outside its own lanes and stretch, and no standing
    for a time before its own.
 10. An inspection that finds the plowing depth or more never ends or restarts a wait.
+11. A withdrawn inspection leaves every standing as it would be if that inspection had never been
+    entered, even for a past time, and even if a verdict gets worse. So the other rules here speak
+    only of inspections that aren't withdrawn.
+12. A withdrawal takes away nothing but the inspection that it matches.
 
 ## Other rules
 - Neither salt nor a thaw melts snow in the estimate, since a guessed melting rate could call a road
@@ -32,6 +36,11 @@ None.
 - An inspection neither removes nor renews salt, and doesn't change when a stretch was last plowed.
 - An inspection never starts or prolongs a storm, or moves a due time. A route can be first clear at
   the moment of one, and gets no credit for any time before it.
+- A withdrawal has an inspection's fields, and is refused for the same reasons. It matches an
+  inspection with the same moment, road, lanes, stretch and depth, however those are written, and
+  never part of one. One that matches nothing is accepted.
+- By rule 7, a withdrawal takes away every copy of its inspection, including one that arrives after
+  it. So a withdrawal can't be undone by entering the same inspection again.
 - Time with no snowfall report counts as dry.
 - A route's after-storm target is that all of its roads are clear at once. Clear means no drift, and
   snow below the plowing depth, and not bare pavement. So a light storm's target can be met with no
