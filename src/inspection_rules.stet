@@ -31,12 +31,12 @@ pub proof fn an_inspection_keeps_to_itself(
 ) {
   require log.has_gained_inspection(was, found), 0 <= lane < log.lanes.size
 
-  spec before = surface_from(was.lanes[lane].events, class, meter, at)
-  spec after = surface_from(log.lanes[lane].events, class, meter, at)
+  spec before = surface_from(was.events_on(lane), class, meter, at)
+  spec after = surface_from(log.events_on(lane), class, meter, at)
   spec is_covered =
     found.lanes.has(was.lanes[lane].name) and (found.from_m <= meter) != (found.to_m <= meter)
   claim if not is_covered or at < found.at { after == before } by {
-    history.same_but_for_salt(log.lanes[lane].events, was.lanes[lane].events, class, meter, at)
+    history.same_but_for_salt(log.events_on(lane), was.events_on(lane), class, meter, at)
   }
 
   claim after.plowed_at == before.plowed_at and after.salted_at == before.salted_at
@@ -56,14 +56,14 @@ pub proof fn a_deep_finding_puts_off_no_wait(
   require log.has_gained_inspection(was, found), 0 <= lane < log.lanes.size
   require found.mm >= setting.class.plow_at_mm
 
-  spec before = surface_from(was.lanes[lane].events, setting.class, meter, setting.now)
-  spec after = surface_from(log.lanes[lane].events, setting.class, meter, setting.now)
+  spec before = surface_from(was.events_on(lane), setting.class, meter, setting.now)
+  spec after = surface_from(log.events_on(lane), setting.class, meter, setting.now)
   claim if needs_pass(setting, before, since) { needs_pass(setting, after, since) }
   claim if before.drifted_at is not none { after.drifted_at is not none }
 
   history.with_deep_findings(
-    was.lanes[lane].events,
-    log.lanes[lane].events,
+    was.events_on(lane),
+    log.events_on(lane),
     setting.class,
     meter,
     setting.now,

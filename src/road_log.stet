@@ -11,15 +11,24 @@ import ./reports { Drift, Inspection, Pass, Refusal }
 import ./snow { Fall }
 import ./units { Meters, Millimeters, Name, Span }
 
-// The events are in the order in which they arrived.
+// A lane's passes and drifts, in the order in which they arrived.
 data LaneLog { name: Name, events: List<Event> = [] }
 
-pub type RoadLog { pub readonly road: Road, lanes: List<LaneLog> }
+// What an inspection says, however it was written. It has a Bool for each of its road's lanes.
+data Measurement { event: Event, covers_lane: List<Bool> }
+
+// An inspection is kept whole, since one lane's share of it doesn't say which other lanes it had.
+pub type RoadLog {
+  pub readonly road: Road,
+  lanes: List<LaneLog>,
+  inspections: List<Measurement> = [],
+}
   // Each of the road's lanes has a log, so that none can be left out of its standing.
   claim @lanes.size == @road.lanes.size and every i, lane in @lanes { lane.name == @road.lanes[i] }
+  claim every each in @inspections { each.covers_lane.size == @lanes.size }
 
 pub spec fn RoadLog.is_empty(self) -> Bool {
-  every lane in @lanes { lane.events.is_empty() }
+  @inspections.is_empty() and every lane in @lanes { lane.events.is_empty() }
 }
 
 pub fn RoadLog.new(road: Road) -> RoadLog {
@@ -44,9 +53,12 @@ spec fn event_between(at: Moment, action: Action, start: Meters, end: Meters) ->
 
 // Whether this is the log that it `was`, with just these events added to just these lanes.
 spec fn RoadLog.has_gained(self, was: RoadLog, lane_names: [Name], events: [Event]) -> Bool {
-  @road == was.road and @lanes.size == was.lanes.size and every i, lane in was.lanes {
-    @lanes[i].events == if lane_names.has(lane.name) { lane.events + events } else { lane.events }
-  }
+  @road == was.road
+    and @inspections == was.inspections
+    and @lanes.size == was.lanes.size
+    and every i, lane in was.lanes {
+      @lanes[i].events == if lane_names.has(lane.name) { lane.events + events } else { lane.events }
+    }
 }
 
 // A pass plows just if its blade was down, and salts just if it spread salt.
@@ -98,9 +110,17 @@ pub spec fn RoadLog.fits_inspection(self, inspection: Inspection) -> Bool {
   fits(@road, inspection.lanes, inspection.from_m, inspection.to_m)
 }
 
-pub spec fn RoadLog.has_gained_inspection(self, was: RoadLog, inspection: Inspection) -> Bool {
+spec fn measurement_of(road: Road, inspection: Inspection) -> Measurement? {
   Inspection { at, from_m, to_m, mm, .. } = inspection
-  @has_gained(was, inspection.lanes, event_between(at, :inspect(mm), from_m, to_m))
+  event = try event_between(at, :inspect(mm), from_m, to_m).first()
+  Measurement { event, covers_lane: road.lanes.map(name => inspection.lanes.has(name)) }
+}
+
+pub spec fn RoadLog.has_gained_inspection(self, was: RoadLog, inspection: Inspection) -> Bool {
+  @road == was.road
+    and @lanes == was.lanes
+    and measurement_of(@road, inspection) is some(measurement)
+    and @inspections == was.inspections + [measurement]
 }
 
 pub fn RoadLog.add_inspection(edit self, inspection: Inspection) {
@@ -111,9 +131,16 @@ pub fn RoadLog.add_inspection(edit self, inspection: Inspection) {
     identical(self, old self)
   }
 
+  @inspections.push(@to_measurement(inspection))
+}
+
+fn RoadLog.to_measurement(self, inspection: Inspection) -> Measurement {
   span = @span_between(inspection.from_m, inspection.to_m)
-  event = Event { at: inspection.at, action: :inspect(inspection.mm), span }
-  @add_events(inspection.lanes, [event])
+  @check_lanes(inspection.lanes)
+  Measurement {
+    event: Event { at: inspection.at, action: :inspect(inspection.mm), span },
+    covers_lane: @road.lanes.map(name => inspection.lanes.has(name)),
+  }
 }
 
 fn RoadLog.span_between(self, start: Meters, end: Meters) -> Span {
@@ -122,14 +149,35 @@ fn RoadLog.span_between(self, start: Meters, end: Meters) -> Span {
   Span { from_m: min(start, end), to_m: max(start, end) }
 }
 
-fn RoadLog.add_events(edit self, lane_names: [Name], events: [Event]) {
+fn RoadLog.check_lanes(self, lane_names: [Name]) {
   if lane_names.first_where(name => not @road.lanes.has(name)) is some(unknown) {
     fail Refusal.unknown_lane(unknown)
   }
+}
 
+fn RoadLog.add_events(edit self, lane_names: [Name], events: [Event]) {
+  @check_lanes(lane_names)
   for edit lane in @lanes {
     if lane_names.has(lane.name) { lane.events.extend(events) }
   }
+}
+
+// All that counts on the lane at this position.
+spec fn RoadLog.events_on(self, lane: Int) -> [Event] {
+  log = @lanes.get(lane) else return []
+  log.events
+    + @inspections.filter(each => each.covers_lane.get(lane) == true).map(each => each.event)
+}
+
+fn RoadLog.gather_events(self, lane: Int) -> List<Event> {
+  claim result == @events_on(lane)
+
+  var events = copy @lanes[lane].events
+  for each in @inspections {
+    if each.covers_lane[lane] { events.push(each.event) }
+  }
+
+  events
 }
 
 // `waits` covers each moment so far at which the road wasn't clear. Its periods may overlap.
@@ -137,7 +185,7 @@ pub data Assessment { standing: RoadStanding, waits: List<Period> }
 
 // Whether no meter of any lane needed a pass at this moment, by the events up to then.
 pub spec fn RoadLog.was_clear(self, setting: Setting, at: Moment) -> Bool {
-  every log in @lanes { not was_waiting(setting, log.events, @road.length_m, at) }
+  every i in 0..@lanes.size { not was_waiting(setting, @events_on(i), @road.length_m, at) }
 }
 
 // Whether every lane stands as its events say, and the road is clear just if they all are.
@@ -146,7 +194,7 @@ pub spec fn RoadLog.stands_as(self, standing: RoadStanding, setting: Setting) ->
     and standing.is_clear == @was_clear(setting, setting.now)
     and standing.lanes.size == @lanes.size
     and every i, lane in standing.lanes {
-      lane.name == @lanes[i].name and is_true_to(lane, @lanes[i].events, @road.length_m, setting)
+      lane.name == @lanes[i].name and is_true_to(lane, @events_on(i), @road.length_m, setting)
     }
 }
 
@@ -166,35 +214,35 @@ pub fn RoadLog.assess(self, setting: Setting) -> Assessment {
     invariant replayed.size == done and every i, each in replayed {
       each.name == @lanes[i].name
         and each.lane.length == @road.length_m
-        and shows(each.lane, @lanes[i].events, setting.class, setting.now)
+        and shows(each.lane, @events_on(i), setting.class, setting.now)
     }
 
     // The waits are those of the lanes so far.
     invariant every at: Moment {
       covers(waits, at)
         == (at <= setting.now
-          and any each in @lanes[..done] { was_waiting(setting, each.events, @road.length_m, at) })
+          and any i in 0..done { was_waiting(setting, @events_on(i), @road.length_m, at) })
     }
 
-    Replay { lane, waits: lane_waits } = Replay.of(log.events, @road.length_m, setting)
+    Replay { lane, waits: lane_waits } = Replay.of(@gather_events(done), @road.length_m, setting)
     waits.extend(lane_waits)
 
     replayed.push(NamedLane { name: log.name, lane })
   }
 
   standing = setting.assess_road(@road.name, replayed)
-  prove every i, log in @lanes {
-    is_true_to(standing.lanes[i], log.events, @road.length_m, setting)
+  prove every i in 0..@lanes.size {
+    is_true_to(standing.lanes[i], @events_on(i), @road.length_m, setting)
   } by {
-    replay.stands_as_shown(standing.lanes[i], replayed[i].lane, log.events, setting)
+    replay.stands_as_shown(standing.lanes[i], replayed[i].lane, @events_on(i), setting)
   }
 
-  prove every i, log in @lanes {
+  prove every i in 0..@lanes.size {
     conditions.lane_needs_pass(setting, replayed[i].lane, setting.now)
-      == was_waiting(setting, log.events, @road.length_m, setting.now)
+      == was_waiting(setting, @events_on(i), @road.length_m, setting.now)
   } by {
     // A lane's stretches need a pass just if its meters do.
-    replay.waits_as_shown(replayed[i].lane, log.events, setting, setting.now)
+    replay.waits_as_shown(replayed[i].lane, @events_on(i), setting, setting.now)
   }
 
   Assessment { standing, waits }

@@ -10,7 +10,7 @@ pub proof fn a_drift_reopens_a_road(was: RoadLog, log: RoadLog, drift: Drift, se
   names = drift.lanes else was.road.lanes
   event = event_between(drift.at, :drift, drift.from_m, drift.to_m else was.road.length_m)[0]
   if was.road.lanes.find(names[0]) is some(i) {
-    a_drift_stays_until_removed(log, log.lanes[i], event, event.span.from_m, setting, drift.at)
+    a_drift_stays_until_removed(log, i, event, event.span.from_m, setting, drift.at)
   }
 }
 
@@ -18,22 +18,22 @@ pub proof fn a_drift_reopens_a_road(was: RoadLog, log: RoadLog, drift: Drift, se
 // clear.
 proof fn a_drift_stays_until_removed(
   log: RoadLog,
-  lane: LaneLog,
+  lane: Int,
   drift: Event,
   meter: Int,
   setting: Setting,
   at: Moment,
 ) {
-  require log.lanes.has(lane), lane.events.has(drift), drift.action is :drift, drift.at <= at
+  require log.events_on(lane).has(drift), drift.action is :drift, drift.at <= at
   require drift.span.has(meter), meter < log.road.length_m
-  require not any event in lane.events {
+  require not any event in log.events_on(lane) {
     is_shallow = event.action is :inspect(mm) and mm < setting.class.plow_at_mm
     (event.action is :plow or is_shallow) and event.span.has(meter) and drift.at < event.at <= at
   }
 
   claim not log.was_clear(setting, at)
 
-  prove surface_from(lane.events, setting.class, meter, at).drifted_at is some(since)
+  prove surface_from(log.events_on(lane), setting.class, meter, at).drifted_at is some(since)
     and since <= at
 }
 
@@ -49,24 +49,23 @@ pub proof fn a_raised_blade_clears_nothing(
   claim log.was_clear(setting, at) == was.was_clear(setting, at)
 
   length = log.road.length_m
-  prove every i, lane in log.lanes {
-    was_waiting(setting, lane.events, length, at)
-      == was_waiting(setting, was.lanes[i].events, length, at)
+  prove every i in 0..log.lanes.size {
+    was_waiting(setting, log.events_on(i), length, at)
+      == was_waiting(setting, was.events_on(i), length, at)
   } by {
-    salt_changes_no_wait(lane.events, was.lanes[i].events, events_of(pass), length, setting, at)
+    salt_changes_no_wait(log.events_on(i), was.events_on(i), length, setting, at)
   }
 }
 
 proof fn salt_changes_no_wait(
   all: [Event],
   events: [Event],
-  salting: [Event],
   length: Int,
   setting: Setting,
   at: Moment,
 ) {
-  require all == events + salting, every event in salting { event.action is :salt }
-  require all.size <= Size.max_items()
+  require every event in events { all.has(event) }
+  require every event in all { events.has(event) or event.action is :salt }
   claim was_waiting(setting, all, length, at) == was_waiting(setting, events, length, at)
 
   prove every meter in 0..length {
@@ -83,19 +82,21 @@ pub proof fn the_past_is_kept(
   log: RoadLog,
   lane_names: [Name],
   events: [Event],
+  found: Inspection,
   setting: Setting,
   at: Moment,
 ) {
-  require log.has_gained(was, lane_names, events), every event in events { at < event.at }
+  require (log.has_gained(was, lane_names, events) and every event in events { at < event.at })
+    or (log.has_gained_inspection(was, found) and at < found.at)
   claim log.was_clear(setting, at) == was.was_clear(setting, at)
 
-  prove every i, lane in log.lanes {
+  prove every i in 0..log.lanes.size {
     every meter in 0..log.road.length_m {
-      surface_from(lane.events, setting.class, meter, at)
-        == surface_from(was.lanes[i].events, setting.class, meter, at)
+      surface_from(log.events_on(i), setting.class, meter, at)
+        == surface_from(was.events_on(i), setting.class, meter, at)
     }
   } by {
-    history.same_events_same_surface(lane.events, was.lanes[i].events, setting.class, meter, at)
+    history.same_events_same_surface(log.events_on(i), was.events_on(i), setting.class, meter, at)
   }
 }
 
@@ -108,13 +109,13 @@ pub proof fn later_snow_keeps_the_past(log: RoadLog, a: Setting, b: Setting, at:
 
   claim log.was_clear(a, at) == log.was_clear(b, at)
 
-  prove every lane in log.lanes {
+  prove every i in 0..log.lanes.size {
     every meter in 0..log.road.length_m {
-      surface = surface_from(lane.events, a.class, meter, at)
+      surface = surface_from(log.events_on(i), a.class, meter, at)
       needs_pass(a, surface, at) == needs_pass(b, surface, at)
     }
   } by {
-    left = surface_from(lane.events, a.class, meter, at)
+    left = surface_from(log.events_on(i), a.class, meter, at)
     snow.later_snow_adds_nothing(a.snow, b.snow, left.last_shallow?.at else left.plowed_at, at)
   }
 }
