@@ -26,7 +26,8 @@ type Ground { network: Network, zones: Map<Text, Weather>, roads: Map<Text, Road
 pub fn County.new(plan: Plan) -> County fails PlanError {
   claim succeeds == is_consistent(plan)
 
-  // It starts with the plan, and with no snow, passes, drifts, inspections or handovers.
+  // It starts with the plan, and with no snow, passes, drifts, inspections, withdrawals or
+  // handovers.
   claim if succeeds { identical(result.ground.network, Network.new(plan)) }
   claim if succeeds {
     every _, weather in result.ground.zones { weather.noted_falls().is_empty() }
@@ -89,6 +90,10 @@ pub fn County.record(edit self, report: Report) fails Refusal {
     :inspection(inspection) => {
       edit road = @ground.roads.get(inspection.road) else fail Refusal.unknown_road(inspection.road)
       road.add_inspection(inspection)
+    }
+    :withdrawal(inspection) => {
+      edit road = @ground.roads.get(inspection.road) else fail Refusal.unknown_road(inspection.road)
+      road.withdraw(inspection)
     }
     :handover(handover) => {
       edit roster = @rosters.get(handover.route) else fail Refusal.unknown_route(handover.route)

@@ -8,7 +8,7 @@ spec fn County.accepts(self, report: Report) -> Bool {
     :temperature(reading) => @ground.zones.has(reading.zone)
     :pass(pass) => @ground.roads.get(pass.road) is some(log) and log.fits_pass(pass)
     :drift(drift) => @ground.roads.get(drift.road) is some(log) and log.fits_drift(drift)
-    :inspection(inspection) =>
+    :inspection(inspection) | :withdrawal(inspection) =>
       @ground.roads.get(inspection.road) is some(log) and log.fits_inspection(inspection)
     :handover(handover) => @rosters.get(handover.route) is some(roster)
       and roster.has_room_for(handover.truck, handover.at)
@@ -46,6 +46,8 @@ spec fn road_has_gained(name: Str, before: RoadLog, after: RoadLog, report: Repo
     :drift(drift) if drift.road == name => after.has_gained_drift(before, drift)
     :inspection(inspection) if inspection.road == name =>
       after.has_gained_inspection(before, inspection)
+    :withdrawal(inspection) if inspection.road == name =>
+      after.has_gained_withdrawal(before, inspection)
     else => identical(after, before)
   }
 }

@@ -9,6 +9,7 @@ pub type Report =
   | pass(Pass)
   | drift(Drift)
   | inspection(Inspection)
+  | withdrawal(Inspection)  // Takes back the inspection that says the same, whichever comes first.
   | handover(Handover)
 
 pub Report is Json { tag = :member("type") }

@@ -1,4 +1,4 @@
-// Keeps the passes, drifts and inspections that were reported on one road, and replays them.
+// Keeps one road's passes, drifts, inspections and withdrawals, and replays those that count.
 part road_rules, inspection_rules
 
 import ./conditions { NamedLane, RoadStanding, Setting, needs_pass }
@@ -22,13 +22,16 @@ pub type RoadLog {
   pub readonly road: Road,
   lanes: List<LaneLog>,
   inspections: List<Measurement> = [],
+  withdrawn: Set<Measurement> = Set(),  // These are kept, as their inspections may arrive later.
 }
   // Each of the road's lanes has a log, so that none can be left out of its standing.
   claim @lanes.size == @road.lanes.size and every i, lane in @lanes { lane.name == @road.lanes[i] }
   claim every each in @inspections { each.covers_lane.size == @lanes.size }
 
 pub spec fn RoadLog.is_empty(self) -> Bool {
-  @inspections.is_empty() and every lane in @lanes { lane.events.is_empty() }
+  @inspections.is_empty()
+    and @withdrawn.is_empty()
+    and every lane in @lanes { lane.events.is_empty() }
 }
 
 pub fn RoadLog.new(road: Road) -> RoadLog {
@@ -55,6 +58,7 @@ spec fn event_between(at: Moment, action: Action, start: Meters, end: Meters) ->
 spec fn RoadLog.has_gained(self, was: RoadLog, lane_names: [Name], events: [Event]) -> Bool {
   @road == was.road
     and @inspections == was.inspections
+    and @withdrawn == was.withdrawn
     and @lanes.size == was.lanes.size
     and every i, lane in was.lanes {
       @lanes[i].events == if lane_names.has(lane.name) { lane.events + events } else { lane.events }
@@ -121,6 +125,7 @@ pub spec fn RoadLog.has_gained_inspection(self, was: RoadLog, inspection: Inspec
     and @lanes == was.lanes
     and measurement_of(@road, inspection) is some(measurement)
     and @inspections == was.inspections + [measurement]
+    and @withdrawn == was.withdrawn
 }
 
 pub fn RoadLog.add_inspection(edit self, inspection: Inspection) {
@@ -132,6 +137,26 @@ pub fn RoadLog.add_inspection(edit self, inspection: Inspection) {
   }
 
   @inspections.push(@to_measurement(inspection))
+}
+
+pub spec fn RoadLog.has_gained_withdrawal(self, was: RoadLog, inspection: Inspection) -> Bool {
+  @road == was.road
+    and @lanes == was.lanes
+    and @inspections == was.inspections
+    and every each: Measurement {
+      @withdrawn.has(each) == (was.withdrawn.has(each) or measurement_of(@road, inspection) == each)
+    }
+}
+
+pub fn RoadLog.withdraw(edit self, inspection: Inspection) {
+  claim succeeds == (old self).fits_inspection(inspection)
+  claim if succeeds {
+    @has_gained_withdrawal(old self, inspection)
+  } else {
+    identical(self, old self)
+  }
+
+  @withdrawn.put(@to_measurement(inspection))
 }
 
 fn RoadLog.to_measurement(self, inspection: Inspection) -> Measurement {
@@ -165,8 +190,9 @@ fn RoadLog.add_events(edit self, lane_names: [Name], events: [Event]) {
 // All that counts on the lane at this position.
 spec fn RoadLog.events_on(self, lane: Int) -> [Event] {
   log = @lanes.get(lane) else return []
-  log.events
-    + @inspections.filter(each => each.covers_lane.get(lane) == true).map(each => each.event)
+  counted =
+    @inspections.filter(each => each.covers_lane.get(lane) == true and not @withdrawn.has(each))
+  log.events + counted.map(each => each.event)
 }
 
 fn RoadLog.gather_events(self, lane: Int) -> List<Event> {
@@ -174,7 +200,7 @@ fn RoadLog.gather_events(self, lane: Int) -> List<Event> {
 
   var events = copy @lanes[lane].events
   for each in @inspections {
-    if each.covers_lane[lane] { events.push(each.event) }
+    if each.covers_lane[lane] and not @withdrawn.has(each) { events.push(each.event) }
   }
 
   events

@@ -198,7 +198,7 @@ test "what happens later doesn't change how things stood" (seed: u64) {
     :temperature(reading) => reading.at <= case.now
     :pass(pass) => pass.at <= case.now
     :drift(drift) => drift.at <= case.now
-    :inspection(inspection) => inspection.at <= case.now
+    :inspection(inspection) | :withdrawal(inspection) => inspection.at <= case.now
     :handover(handover) => handover.at <= case.now
   })
 

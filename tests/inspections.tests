@@ -9,13 +9,13 @@ import /src/helpers { demo_plan, minute, plowing }
 import /src/snow-routes/board
 import ./counties { Case }
 
-fn at(hours: Int, minutes: Int = 0) -> Moment { minute(60 * hours + minutes) }
+pub fn at(hours: Int, minutes: Int = 0) -> Moment { minute(60 * hours + minutes) }
 
 fn snow(from: Moment, to: Moment, mm: Millimeters) -> Report {
   :snowfall(Snowfall { zone: "valley", from, to, mm })
 }
 
-fn found(
+pub fn found(
   when: Moment,
   lanes: LaneNames,
   mm: Millimeters,
@@ -25,11 +25,11 @@ fn found(
   :inspection(Inspection { at: when, road: "Main St", lanes, from_m, to_m, mm })
 }
 
-fn plowed(hours: Int, lanes: LaneNames, from_m: Meters = 0, to_m: Meters = 4000) -> Report {
+pub fn plowed(hours: Int, lanes: LaneNames, from_m: Meters = 0, to_m: Meters = 4000) -> Report {
   :pass(plowing(60 * hours, "Main St", lanes, from_m, to_m))
 }
 
-fn mill_lane_plowed(hours: Int) -> Report {
+pub fn mill_lane_plowed(hours: Int) -> Report {
   :pass(plowing(60 * hours, "Mill Ln", ["both"], 0, 900))
 }
 
@@ -42,15 +42,15 @@ fn standing(reports: [Report], now: Moment) -> Standing {
 }
 
 // Adds 60 mm from 00:00 to 06:00, so that an untouched Main St waits from 02:00.
-fn in_a_storm(reports: [Report], now: Moment) -> Standing {
+pub fn in_a_storm(reports: [Report], now: Moment) -> Standing {
   standing(reports + [snow(at(0), at(6), 60)], now)
 }
 
-fn east(shown: Standing) -> LaneStanding { shown.roads[0].lanes[0] }
+pub fn east(shown: Standing) -> LaneStanding { shown.roads[0].lanes[0] }
 
-fn west(shown: Standing) -> LaneStanding { shown.roads[0].lanes[1] }
+pub fn west(shown: Standing) -> LaneStanding { shown.roads[0].lanes[1] }
 
-fn state(lane: LaneStanding) -> (Condition, TotalMillimeters, Moment?) {
+pub fn state(lane: LaneStanding) -> (Condition, TotalMillimeters, Moment?) {
   (lane.condition, lane.snow_mm, lane.waiting_since)
 }
 
@@ -58,7 +58,7 @@ fn waits(lane: LaneStanding) -> List<(Int, Int, Moment?)> {
   lane.stretches.map(stretch => (stretch.from_m, stretch.to_m, stretch.waiting_since))
 }
 
-fn names(lanes: [OverdueLane]) -> List<Text> { lanes.map(each => each.lane) }
+pub fn names(lanes: [OverdueLane]) -> List<Text> { lanes.map(each => each.lane) }
 
 test "a road that was found bare doesn't call for a supervisor after a dusting" {
   falls: List<Report> = [snow(at(0), at(2), 19), snow(at(12), at(13), 1)]

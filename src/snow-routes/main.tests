@@ -104,8 +104,9 @@ test "an inspection is shown in the JSON on just the stretch that rests on it" w
   })
 }
 
-test "an inspection is refused if it leaves anything out, or has a bad place or depth"
+test "an inspection or a withdrawal is refused if it lacks a field, or has a bad place or depth"
     with scenarios {
+  kind = each("inspection", "withdrawal")
   lines: List<Text> = [
     inspection.replace(`, "at": "2027-01-07T01:00:00Z"`, ""),
     inspection.replace(`, "road": "Main St"`, ""),
@@ -124,26 +125,40 @@ test "an inspection is refused if it leaves anything out, or has a bad place or 
     inspection.replace("5", "100000"),
   ]
   with_tool(() => {
-    expect run_command("plan", input: lines.join("\n")) == CommandResult {
-      exit_code: 1,
-      stderr: """
-        snow-routes: line 1: "at": is needed
-        snow-routes: line 2: "road": is needed
-        snow-routes: line 3: "lanes": is needed
-        snow-routes: line 4: "from_m": is needed
-        snow-routes: line 5: "to_m": is needed
-        snow-routes: line 6: "mm": is needed
-        snow-routes: line 7: the plan has no road "Elm St"
-        snow-routes: line 8: the road has no lane "north"
-        snow-routes: line 9: "lanes": needs at least one lane
-        snow-routes: line 10: the stretch starts where it ends
-        snow-routes: line 11: the road is only 4000 m long
-        snow-routes: line 12: "mm": must be 0 to 100000
-        snow-routes: line 13: "mm": must have at most 2 digits after the point
-        snow-routes: line 14: "mm": must be 0 to 100000
-        snow-routes: refused 14 reports, so there's no standing
+    expect run_command("plan", input: lines.join("\n").replace("inspection", kind))
+      == CommandResult {
+        exit_code: 1,
+        stderr: """
+          snow-routes: line 1: "at": is needed
+          snow-routes: line 2: "road": is needed
+          snow-routes: line 3: "lanes": is needed
+          snow-routes: line 4: "from_m": is needed
+          snow-routes: line 5: "to_m": is needed
+          snow-routes: line 6: "mm": is needed
+          snow-routes: line 7: the plan has no road "Elm St"
+          snow-routes: line 8: the road has no lane "north"
+          snow-routes: line 9: "lanes": needs at least one lane
+          snow-routes: line 10: the stretch starts where it ends
+          snow-routes: line 11: the road is only 4000 m long
+          snow-routes: line 12: "mm": must be 0 to 100000
+          snow-routes: line 13: "mm": must have at most 2 digits after the point
+          snow-routes: line 14: "mm": must be 0 to 100000
+          snow-routes: refused 14 reports, so there's no standing
 
-        """,
-    }
+          """,
+      }
+  })
+}
+
+test "a withdrawal matches however it's written, and leaves no trace in the output" with scenarios {
+  mistake = inspection.replace(`"east"`, `"east", "west"`)
+  withdrawal = `{"type": "withdrawal", "at": "2027-01-07T02:00:00+01:00", "road": "Main St", "lanes": ["west", "east", "west"], "from_m": 4000, "to_m": 100, "mm": 5.00}`
+  command = "plan --at 2027-01-07T02:00:00Z" + each("", " --json")
+  storm = demo_reports.utf8_lossy()
+  with_tool(() => {
+    never_entered = run_command(command, input: storm)
+    expect never_entered.exit_code == 0
+    expect run_command(command, input: "{storm}{mistake}") != never_entered
+    expect run_command(command, input: "{storm}{mistake}\n{withdrawal}") == never_entered
   })
 }
