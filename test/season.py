@@ -1,7 +1,7 @@
 #!/usr/bin/env python3
 """Runs a large county's whole winter through the built program, with the reports shuffled.
 
-That's 2,000 roads on 100 routes, 20 storms and about half a million reports.
+That's 2,000 roads on 100 routes, 20 storms and about 650,000 reports.
 """
 import json
 import os
@@ -21,7 +21,8 @@ def hour(hours):
 def reports_for_storm(start):
     """It snows 5 mm an hour for 12 hours, and every road is plowed at hours 5, 10 and 15.
 
-    Each is found to hold deep snow at hour 30, and to be bare at hour 40.
+    Each is found to hold deep snow at hour 30, and to be bare at hour 40. It's also entered as bare
+    at hour 13, which is withdrawn.
     """
     for zone in range(ZONES):
         for at in range(start, start + 12):
@@ -32,9 +33,11 @@ def reports_for_storm(start):
             for meter in range(0, 4000, 1000):
                 yield {"type": "pass", "at": at, "truck": "T1", "road": f"r{road}", "lanes": ["a", "b"],
                        "from_m": meter, "to_m": meter + 1000, "blade": "down", "salt": True}
-    for at, mm in ((hour(start + 30), 25), (hour(start + 40), 0)):
+    for kind, hours, mm in (("inspection", 30, 25), ("inspection", 40, 0),
+                            ("inspection", 13, 0), ("withdrawal", 13, 0)):
+        at = hour(start + hours)
         for road in range(ROADS):
-            yield {"type": "inspection", "at": at, "road": f"r{road}", "lanes": ["a", "b"],
+            yield {"type": kind, "at": at, "road": f"r{road}", "lanes": ["a", "b"],
                    "from_m": 500, "to_m": 3500, "mm": mm}
 
 

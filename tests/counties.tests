@@ -24,6 +24,8 @@ pub fn random_case(edit rng: Rng) -> Case {
     for _ in 0..rng.below(3) * rng.below(10) {
       reports.push(:inspection(random_inspection(edit rng, plan, road)))
     }
+
+    for _ in 0..rng.below(3) { reports.append(random_correction(edit rng, plan, road)) }
   }
 
   for route in plan.routes {
@@ -143,6 +145,37 @@ fn random_inspection(edit rng: Rng, plan: Plan, road: Road) -> Inspection {
     if rng.below(2) == 0 { limit - rng.below(2) } else { rng.below(2 * limit) }
   )
   Inspection { at, road: road.name, lanes, from_m, to_m, mm }
+}
+
+// Says the same in another way.
+fn reworded(edit rng: Rng, found: Inspection) -> Inspection {
+  var lanes = found.lanes + found.lanes.filter(_ => rng.below(2) == 0)
+  rng.shuffle(edit lanes)
+  (from_m, to_m) = if rng.below(2) == 0 {
+    (found.from_m, found.to_m)
+  } else {
+    (found.to_m, found.from_m)
+  }
+
+  Inspection { ..found, lanes, from_m, to_m }
+}
+
+// Draws one part of an inspection again, which may leave it the same.
+fn retyped(edit rng: Rng, found: Inspection, road: Road) -> Inspection {
+  (from_m, to_m) = random_ends(edit rng, road)
+  match rng.below(4) {
+    0 => Inspection { ..found, at: found.at + rng.below(2) * 1us }
+    1 => Inspection { ..found, lanes: random_lanes(edit rng, road) }
+    2 => Inspection { ..found, from_m, to_m }
+    else => Inspection { ..found, mm: Millimeters.units(found.mm.units + rng.below(2)) }
+  }
+}
+
+// Two inspections that are much alike, and a withdrawal that may match either, both or neither.
+fn random_correction(edit rng: Rng, plan: Plan, road: Road) -> List<Report> {
+  first = random_inspection(edit rng, plan, road)
+  (second, withdrawn) = (retyped(edit rng, first, road), retyped(edit rng, first, road))
+  [:inspection(first), :inspection(second), :withdrawal(reworded(edit rng, withdrawn))]
 }
 
 fn random_road_report(edit rng: Rng, road: Road) -> Report {
@@ -281,4 +314,45 @@ test "inspections neither start nor prolong a storm, and move no due time" (seed
   case = random_case(edit rng)
   reports = case.reports.filter(report => report is not :inspection(_))
   expect storm_times(Case { ..case, reports }.standing()) == storm_times(case.standing())
+}
+
+fn Case.without_inspections_at(self, at: Moment) -> Case {
+  reports = @reports.filter(report => match report {
+    :inspection(found) | :withdrawal(found) => found.at != at
+    else => true
+  })
+
+  Case { ..self, reports }
+}
+
+test "a withdrawn inspection leaves the standing as if it had never been entered" (seed: u64) {
+  var rng = random.new(seed)
+  drawn = random_case(edit rng)
+  mistake = random_inspection(edit rng, drawn.plan, drawn.plan.roads[0])
+  case = drawn.without_inspections_at(mistake.at)
+
+  var reports = case.reports + [:withdrawal(reworded(edit rng, mistake))]
+  for _ in 0..rng.below(4) { reports.push(:inspection(reworded(edit rng, mistake))) }
+  rng.shuffle(edit reports)
+  for now in [case.now, mistake.at, minute(24 * 60)] {
+    expect Case { ..case, reports, now }.standing() == Case { ..case, now }.standing()
+  }
+}
+
+test "a withdrawal takes away no pass or drift from its own time and place" (seed: u64) {
+  var rng = random.new(seed)
+  drawn = random_case(edit rng)
+  road = drawn.plan.roads[0]
+  report = random_road_report(edit rng, road)
+  (at, lanes, from_m, to_m) = match report {
+    :pass(pass) => (pass.at, pass.lanes, pass.from_m, pass.to_m)
+    :drift(drift) =>
+      (drift.at, drift.lanes else road.lanes, drift.from_m, drift.to_m else road.length_m)
+    else => panic("it's a pass or a drift")
+  }
+
+  reports = drawn.without_inspections_at(at).reports + [report]
+  case = Case { ..drawn, reports, now: at }
+  withdrawal = Report.withdrawal(Inspection { at, road: road.name, lanes, from_m, to_m, mm: 0 })
+  expect Case { ..case, reports: reports + [withdrawal] }.standing() == case.standing()
 }

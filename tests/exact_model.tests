@@ -80,6 +80,15 @@ fn Case.salted_until(self, zone: Str, spread_at: Moment?) -> Moment? {
 
 fn is_between(meter: Int, a: Int, b: Int) -> Bool { (a <= meter) != (b <= meter) }
 
+fn Case.is_withdrawn(self, found: Inspection) -> Bool {
+  @reports.any(report => {
+    :withdrawal(other) = report else return false
+    (other.at, other.road, other.mm) == (found.at, found.road, found.mm)
+      and Set<Text>.of(other.lanes) == Set<Text>.of(found.lanes)
+      and Set<Int>.of([other.from_m, other.to_m]) == Set<Int>.of([found.from_m, found.to_m])
+  })
+}
+
 fn Case.model_meter(self, road: Road, lane: Str, meter: Int) -> StretchStanding {
   var passes = List<Pass>(), drifts = List<Moment>(), inspections = List<Inspection>()
   for report in @reports {
@@ -106,7 +115,7 @@ fn Case.model_meter(self, road: Road, lane: Str, meter: Int) -> StretchStanding 
   plowed_at = passes.filter(pass => pass.blade is :down).map(pass => pass.at).max()
   bare_at = plowed_at else minute(-1)
   salted_at = passes.filter(pass => pass.salt and pass.at >= bare_at).map(pass => pass.at).max()
-  inspections.retain(each => each.at >= bare_at)
+  inspections.retain(each => each.at >= bare_at and not @is_withdrawn(each))
   latest: Inspection? = inspections.max_by(each => (each.at, each.mm.units))
   (known_at, known_units) = (latest?.at else bare_at, latest.map(each => each.mm.units) else 0)
 

@@ -51,6 +51,12 @@ fn random_reports(edit rng: random.Rng) -> List<Report> {
   }
 
   for _ in 0..rng.below(150) { reports.push(random_road_report(edit rng)) }
+  for _ in 0..rng.below(40) {
+    :inspection(found) = random_road_report(edit rng) else continue
+    if rng.below(4) > 0 { reports.push(:inspection(found)) }
+    reports.push(:withdrawal(found))
+  }
+
   reports
 }
 
@@ -113,6 +119,25 @@ fn wear_in_minute(reports: [Report], zone: Str, tick: Int) -> Int {
   if latest.celsius >= -5 { 1 } else if latest.celsius >= -10 { 2 } else { 16 }
 }
 
+// Returns each meter of each lane that an inspection covers.
+fn area_of(found: Inspection) -> Set<(Text, Text, Int)> {
+  var area = Set<(Text, Text, Int)>()
+  for lane in found.lanes {
+    for meter in min(found.from_m, found.to_m)..max(found.from_m, found.to_m) {
+      area.add((found.road, lane, meter))
+    }
+  }
+
+  area
+}
+
+fn is_withdrawn(reports: [Report], found: Inspection) -> Bool {
+  reports.any(report => {
+    :withdrawal(other) = report else return false
+    other.at == found.at and other.mm == found.mm and area_of(other) == area_of(found)
+  })
+}
+
 data Meter { snow_mm: Int = 0, salt: Int = 0, is_drifted: Bool = false, waiting_since: Int? = none }
 
 // Returns the state of one meter of a lane at each minute up to `now`.
@@ -134,6 +159,7 @@ fn history(reports: [Report], road: Road, lane: Str, position: Int, now: Int) ->
           if at == minute(tick) and is_here { is_drifted = true }
         }
         :inspection(found) if found.at == minute(tick) and found.road == road.name => {
+          if is_withdrawn(reports, found) { continue }
           if found.lanes.has(lane) and (found.from_m <= position) != (found.to_m <= position) {
             found_mm.push(found.mm.units / 100)
           }
