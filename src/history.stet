@@ -7,6 +7,23 @@ spec fn did(event: Event, action: Action, meter: Int, until: Moment) -> Bool {
   event.action == action and event.span.has(meter) and event.at <= until
 }
 
+// These stand in for `max` and `min`, which can't take a proof's list, as its size has no limit.
+spec fn latest(times: [Moment]) -> Moment? {
+  claim if result is some(last) { times.has(last) }
+  claim every at in times { result is some(last) and at <= last }
+
+  at = try times.last()
+  max(at, latest(times[..times.size - 1]) else at)
+}
+
+spec fn earliest(times: [Moment]) -> Moment? {
+  claim if result is some(first) { times.has(first) }
+  claim every at in times { result is some(first) and first <= at }
+
+  at = try times.last()
+  min(at, earliest(times[..times.size - 1]) else at)
+}
+
 // When this was last done to a meter, up to and including a moment.
 spec fn last_time(events: [Event], action: Action, meter: Int, until: Moment) -> Moment? {
   claim if result is some(last) {
@@ -17,7 +34,7 @@ spec fn last_time(events: [Event], action: Action, meter: Int, until: Moment) ->
     if did(event, action, meter, until) { result is some(last) and event.at <= last }
   }
 
-  events.filter(event => did(event, action, meter, until)).map(event => event.at).max()
+  latest(events.filter(event => did(event, action, meter, until)).map(event => event.at))
 }
 
 // A plow or a shallow finding removes what came before it, but not what came at the same moment.
@@ -38,10 +55,8 @@ spec fn first_drift(events: [Event], cleared_at: Moment?, meter: Int, until: Mom
     }
   }
 
-  events
-    .filter(event => did(event, :drift, meter, until) and survives(event.at, cleared_at))
-    .map(event => event.at)
-    .min()
+  left = events.filter(event => did(event, :drift, meter, until) and survives(event.at, cleared_at))
+  earliest(left.map(event => event.at))
 }
 
 // What an event found on a meter, if it was an inspection there.
@@ -66,7 +81,13 @@ spec fn last_finding(events: [Event], meter: Int, until: Moment) -> Finding? {
     }
   }
 
-  events.filter_map(event => found_by(event, meter, until)).max_by(each => (each.at, each.mm.units))
+  next = found_by(try events.last(), meter, until)
+  best = last_finding(events[..events.size - 1], meter, until) else return next
+  if next is some(found) and (found.at, found.mm.units) > (best.at, best.mm.units) {
+    next
+  } else {
+    best
+  }
 }
 
 spec fn was_found_deep(events: [Event], class: Class, meter: Int, at: Moment) -> Bool {
@@ -113,10 +134,10 @@ spec fn first_deep(
     }
   }
 
-  events
-    .filter(event => found_deep(event, class, meter, until) and survives(event.at, cleared_at))
-    .map(event => event.at)
-    .min()
+  left = events.filter(
+    event => found_deep(event, class, meter, until) and survives(event.at, cleared_at)
+  )
+  earliest(left.map(event => event.at))
 }
 
 spec fn unless_plowed(finding: Finding?, plowed_at: Moment?) -> Finding? {
@@ -196,6 +217,16 @@ pub proof fn same_but_for_salt(a: [Event], b: [Event], class: Class, meter: Int,
   prove first_deep(b, class, cleared_at, meter, at) == first_deep(a, class, cleared_at, meter, at)
 }
 
+// More findings change neither a meter's last plowing nor its salt.
+pub proof fn with_findings(events: [Event], all: [Event], class: Class, meter: Int, at: Moment) {
+  require every event in events { all.has(event) }
+  require every event in all { events.has(event) or event.action is :inspect(_) }
+
+  spec before = surface_from(events, class, meter, at)
+  spec after = surface_from(all, class, meter, at)
+  claim after.plowed_at == before.plowed_at and after.salted_at == before.salted_at
+}
+
 spec fn is_no_later(a: Moment?, b: Moment?) -> Bool {
   if b is some(second) { a is some(first) and first <= second } else { true }
 }
@@ -246,12 +277,17 @@ pub proof fn stays_as_left(events: [Event], class: Class, meter: Int, a: Moment,
 
 // If the events are in order, then `Surface.after` gets there one event at a time.
 pub proof fn one_more_event(done: [Event], next: Event, class: Class, meter: Int, at: Moment) {
-  require done.size < Size.max_items()
   require every event in done { may_precede(event, next) }
 
   spec was = surface_from(done, class, meter, at)
   claim surface_from(done + [next], class, meter, at)
-    == if next.span.has(meter) and next.at <= at { was.after(next, class.plow_at_mm) } else { was }
+      == if next.span.has(meter) and next.at <= at {
+        was.after(next, class.plow_at_mm)
+      } else {
+        was
+      } by {
+    cases next.action
+  }
 
   all = done + [next]
   prove last_time(all, :plow, meter, at)
@@ -267,7 +303,6 @@ pub proof fn one_more_event(done: [Event], next: Event, class: Class, meter: Int
 
 // A finding counts unless a deeper one from its moment came first.
 proof fn one_more_finding(done: [Event], next: Event, class: Class, meter: Int, at: Moment) {
-  require done.size < Size.max_items()
   require every event in done { may_precede(event, next) }
 
   spec found = found_by(next, meter, at)
@@ -294,7 +329,6 @@ proof fn one_more_cause(
   meter: Int,
   at: Moment,
 ) {
-  require done.size < Size.max_items()
   require every event in done { event.at <= next.at }
 
   spec is_left = survives(next.at, cleared_at)

@@ -18,6 +18,18 @@ pub proof fn the_depth_shown_decides(events: [Event], setting: Setting, meter: I
   if surface.last_finding is some(found) { snow.none_before_a_pass(setting.snow, at, found.at) }
 }
 
+// An inspection adds its finding to just its own lanes, unless it has been withdrawn.
+pub proof fn an_inspection_is_noted(was: RoadLog, log: RoadLog, found: Inspection, lane: Int) {
+  require log.has_gained_inspection(was, found), 0 <= lane < log.lanes.size
+
+  spec counts = found.lanes.has(was.lanes[lane].name) and not was.has_withdrawn(found)
+  spec finding = event_between(found.at, :inspect(found.mm), found.from_m, found.to_m)
+  claim every event: Event {
+    log.events_on(lane).has(event)
+      == (was.events_on(lane).has(event) or (counts and finding.has(event)))
+  }
+}
+
 // An inspection changes nothing outside its own lanes and stretch, or before its own time. Even
 // there, it doesn't change the last plowing or the salt.
 pub proof fn an_inspection_keeps_to_itself(
@@ -40,6 +52,9 @@ pub proof fn an_inspection_keeps_to_itself(
   }
 
   claim after.plowed_at == before.plowed_at and after.salted_at == before.salted_at
+
+  an_inspection_is_noted(was, log, found, lane)
+  history.with_findings(was.events_on(lane), log.events_on(lane), class, meter, at)
 }
 
 // However late it's reported, and whatever else was, a deep finding never ends or restarts a wait:
@@ -61,6 +76,7 @@ pub proof fn a_deep_finding_puts_off_no_wait(
   claim if needs_pass(setting, before, since) { needs_pass(setting, after, since) }
   claim if before.drifted_at is not none { after.drifted_at is not none }
 
+  an_inspection_is_noted(was, log, found, lane)
   history.with_deep_findings(
     was.events_on(lane),
     log.events_on(lane),

@@ -139,6 +139,10 @@ pub fn RoadLog.add_inspection(edit self, inspection: Inspection) {
   @inspections.push(@to_measurement(inspection))
 }
 
+spec fn RoadLog.has_withdrawn(self, inspection: Inspection) -> Bool {
+  measurement_of(@road, inspection) is some(measurement) and @withdrawn.has(measurement)
+}
+
 pub spec fn RoadLog.has_gained_withdrawal(self, was: RoadLog, inspection: Inspection) -> Bool {
   @road == was.road
     and @lanes == was.lanes
@@ -189,6 +193,16 @@ fn RoadLog.add_events(edit self, lane_names: [Name], events: [Event]) {
 
 // All that counts on the lane at this position.
 spec fn RoadLog.events_on(self, lane: Int) -> [Event] {
+  opaque
+
+  claim every event: Event {
+    result.has(event)
+      == (@lanes.get(lane) is some(own)
+        and (own.events.has(event) or any each in @inspections {
+          each.event == event and each.covers_lane.get(lane) == true and not @withdrawn.has(each)
+        }))
+  }
+
   log = @lanes.get(lane) else return []
   counted =
     @inspections.filter(each => each.covers_lane.get(lane) == true and not @withdrawn.has(each))

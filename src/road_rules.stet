@@ -96,6 +96,7 @@ pub proof fn the_past_is_kept(
         == surface_from(was.events_on(i), setting.class, meter, at)
     }
   } by {
+    if log.has_gained_inspection(was, found) { an_inspection_is_noted(was, log, found, i) }
     history.same_events_same_surface(log.events_on(i), was.events_on(i), setting.class, meter, at)
   }
 }

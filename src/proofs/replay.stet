@@ -48,7 +48,7 @@ proof fn starts_right(replay: Replay, done: [Event], setting: Setting) {
 }
 
 proof fn stays_right(before: Replay, after: Replay, done: [Event], next: Event, setting: Setting) {
-  require done.size < Size.max_items() and next.at <= setting.now
+  require next.at <= setting.now
   require every event in done { may_precede(event, next) }
   require has_replayed(before, done, setting), has_applied(before, after, next, setting)
   claim has_replayed(after, done + [next], setting)
