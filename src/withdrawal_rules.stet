@@ -1,0 +1,108 @@
+// What a withdrawal must do, and must never do, in a dispatcher's terms.
+part of road_log
+
+// Whether two reports about one road have the same moment, lanes, stretch and depth.
+spec fn is_a_match(a: Inspection, b: Inspection) -> Bool {
+  a.at == b.at
+    and (every name in a.lanes { b.lanes.has(name) })
+    and (every name in b.lanes { a.lanes.has(name) })
+    and ((a.from_m, a.to_m) == (b.from_m, b.to_m) or (a.from_m, a.to_m) == (b.to_m, b.from_m))
+    and a.mm == b.mm
+}
+
+spec fn RoadLog.has_entered(self, inspection: Inspection) -> Bool {
+  measurement_of(@road, inspection) is some(measurement) and @inspections.has(measurement)
+}
+
+proof fn matches_are_equal(road: Road, a: Inspection, b: Inspection) {
+  require fits(road, a.lanes, a.from_m, a.to_m), fits(road, b.lanes, b.from_m, b.to_m)
+  claim (measurement_of(road, a) == measurement_of(road, b)) == is_a_match(a, b)
+}
+
+// A withdrawal applies to just the inspections that it matches, even if they haven't arrived yet.
+pub proof fn a_withdrawal_finds_its_match(
+  was: RoadLog,
+  log: RoadLog,
+  withdrawal: Inspection,
+  found: Inspection,
+) {
+  require was.fits_inspection(withdrawal), was.fits_inspection(found)
+  require log.has_gained_withdrawal(was, withdrawal)
+  claim log.has_withdrawn(found) == (was.has_withdrawn(found) or is_a_match(withdrawal, found))
+
+  matches_are_equal(was.road, withdrawal, found)
+}
+
+// A withdrawal adds nothing to a lane, and takes away no pass or drift.
+pub proof fn a_withdrawal_keeps_passes_and_drifts(
+  was: RoadLog,
+  log: RoadLog,
+  withdrawal: Inspection,
+  lane: Int,
+) {
+  require log.has_gained_withdrawal(was, withdrawal)
+  claim every event in log.events_on(lane) { was.events_on(lane).has(event) }
+  claim every event in was.events_on(lane) {
+    event.action is :inspect(_) or log.events_on(lane).has(event)
+  }
+}
+
+// An inspection that doesn't match still counts on all its lanes, even one on which it says just
+// what the withdrawn one did.
+pub proof fn a_withdrawal_keeps_other_inspections(
+  was: RoadLog,
+  log: RoadLog,
+  withdrawal: Inspection,
+  other: Inspection,
+  lane: Int,
+) {
+  require was.fits_inspection(withdrawal), log.has_gained_withdrawal(was, withdrawal)
+  require was.fits_inspection(other), was.has_entered(other), not was.has_withdrawn(other)
+  require not is_a_match(withdrawal, other)
+  require 0 <= lane < log.lanes.size, other.lanes.has(log.lanes[lane].name)
+  claim every event in event_between(other.at, :inspect(other.mm), other.from_m, other.to_m) {
+    log.events_on(lane).has(event)
+  }
+
+  a_withdrawal_finds_its_match(was, log, withdrawal, other)
+}
+
+// Whether two logs have had the same reports, apart from one inspection and its withdrawal.
+spec fn RoadLog.differs_only_by(self, other: RoadLog, inspection: Inspection) -> Bool {
+  @road == other.road and @lanes == other.lanes and every each: Measurement {
+    if measurement_of(@road, inspection) != each {
+      @inspections.has(each) == other.inspections.has(each)
+        and @withdrawn.has(each) == other.withdrawn.has(each)
+    }
+  }
+}
+
+// However often it was entered, before its withdrawal or after, a withdrawn inspection leaves every
+// meter at every moment as it would be if it had never been entered.
+pub proof fn a_withdrawn_inspection_leaves_no_trace(
+  log: RoadLog,
+  without: RoadLog,
+  mistake: Inspection,
+  setting: Setting,
+  at: Moment,
+) {
+  require log.differs_only_by(without, mistake)
+  require log.has_withdrawn(mistake), not without.has_entered(mistake)
+
+  claim every i in 0..log.lanes.size {
+    every meter in 0..log.road.length_m {
+      surface_from(log.events_on(i), setting.class, meter, at)
+        == surface_from(without.events_on(i), setting.class, meter, at)
+    }
+  } by {
+    history.same_events_same_surface(
+      log.events_on(i),
+      without.events_on(i),
+      setting.class,
+      meter,
+      at,
+    )
+  }
+
+  claim log.was_clear(setting, at) == without.was_clear(setting, at)
+}
