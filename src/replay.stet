@@ -70,7 +70,9 @@ pub spec fn is_true_to(
     and standing.sums_up_its_stretches()
 }
 
-pub fn Replay.of(reported: [Event], length: Length, setting: Setting) -> Replay {
+pub fn Replay.of(take events: List<Event>, length: Length, setting: Setting) -> Replay {
+  spec reported = old events
+
   // Each meter ends up as its events say, however they arrived.
   claim result.lane.length == length and shows(result.lane, reported, setting.class, setting.now)
 
@@ -79,7 +81,7 @@ pub fn Replay.of(reported: [Event], length: Length, setting: Setting) -> Replay 
     covers(result.waits, at) == (at <= setting.now and was_waiting(setting, reported, length, at))
   }
 
-  var events = reported.filter(event => event.at <= setting.now)
+  events.retain(event => event.at <= setting.now)
 
   // Sorting by time alone is quick, and leaves the full sort little to do.
   events.sort_by_int(event => event.at.micros())
