@@ -48,6 +48,7 @@ The board shows whole minutes, but verdicts go by the exact times. So a route th
 | `pass` | `at`, `truck`, `road`, `lanes`, `from_m`, `to_m`, `blade` (`"up"` or `"down"`) | `salt`, which is false if it's left out |
 | `drift` | `at`, `road` | `lanes`, `from_m` and `to_m`, or else it covers the whole road |
 | `inspection` | `at`, `road`, `lanes`, `from_m`, `to_m`, `mm` | |
+| `withdrawal` | `at`, `road`, `lanes`, `from_m`, `to_m`, `mm`, all as in the inspection that it takes back | |
 | `handover` | `at`, `route`, `truck` | |
 
 Times are RFC 3339, with any offset, and distances are whole meters from a road's start. Depths and
@@ -68,10 +69,28 @@ plowed or inspected.
 
 It changes neither the salt, the last plowing, a storm's end nor a due time. At one moment a plow comes
 first, only the deeper of two inspections counts, and a drift stays. So a second report for the same
-moment can't lower a depth that was entered too high.
+moment can't lower a depth that was entered too high, unless the first is withdrawn.
 
 The board's "inspected" column, and a lane's `inspected_m`, give the length whose depth rests on an
 inspection. Just those stretches have `inspected_at` and `inspected_mm`.
+
+**To correct a mistyped inspection,** copy it, change only its type to `withdrawal`, and then enter the
+right one. Leave `at` as it is, since a withdrawal has no time of its own. Here 50 was typed for 5:
+
+    {"type": "inspection", "at": "2027-01-07T07:00:00Z", "road": "Main St", "lanes": ["east"], "from_m": 0, "to_m": 4000, "mm": 50}
+    {"type": "withdrawal", "at": "2027-01-07T07:00:00Z", "road": "Main St", "lanes": ["east"], "from_m": 0, "to_m": 4000, "mm": 50}
+    {"type": "inspection", "at": "2027-01-07T07:00:00Z", "road": "Main St", "lanes": ["east"], "from_m": 0, "to_m": 4000, "mm": 5}
+
+The withdrawn inspection counts for nothing, even in standings for past times. So a lane may go back on
+a list, and a verdict may get worse. Only inspections can be withdrawn.
+
+- A withdrawal matches an inspection with the same moment, road, lanes, stretch and depth. The time may
+  have another offset, the lanes may be reordered or repeated, the stretch may run the other way, and 5
+  is 5.00.
+- Part of an inspection can't be withdrawn. Withdraw it all, and enter the part that was right.
+- A withdrawal that matches nothing is accepted and changes nothing, so check the board afterward.
+- Reports count in any order, so a withdrawal takes away every copy of its inspection, even one that's
+  entered later. To undo a withdrawal, remove it from the reports.
 
 ## The library
 
@@ -92,7 +111,8 @@ pub fn lanes_to_escalate(plan: Plan, reports: [Report], now: Moment) -> List<Tex
 
 The proofs start at a `Plan` and `Report`s, stop at a `Standing`, and cover the calls that return.
 [src/history.stet](src/history.stet) says what a lane's passes, drifts and inspections leave on each
-meter, in whatever order they arrived, and the standing is proved against that.
+meter, in whatever order they arrived, and the standing is proved against that. Below, what an
+inspection does is said of one that isn't withdrawn.
 
 | Proved | Where the proof stops, and tests take over |
 |-|-|
@@ -102,6 +122,7 @@ meter, in whatever order they arrived, and the standing is proved against that.
 | Salt counts only where a truck spread it and no plow has been since, and until the time that it's found to wear away. | Finding that time from the zone's temperatures. Just some steps of it are proved: a temperature gets the right row of the table, salt lasts for between the shortest and the longest of its lifetimes (less rounding), and it doesn't outlast a later lifetime of zero. |
 | A road is clear just when no meter of any lane has a drift, or snow that reaches its class's plowing depth. A lane's wait runs from when the first of those meters got that way. A drift reopens a road until all of it is plowed or found below the plowing depth, and a raised blade clears nothing. | |
 | An inspection changes no meter outside its own lanes and stretch, or before its own time, and no meter's salt or last plowing. One that finds the plowing depth or more leaves its meters waiting, and never ends or restarts a wait, or removes a drift. If a moment's deepest finding on a meter is less, that meter is then clear, unless it drifted at the same moment. | That the whole standing for an earlier time is the same, down to where the stretches are cut |
+| A withdrawal is accepted just if the same inspection would be, and applies to just the inspections that it matches, before or after it. A withdrawn inspection leaves every meter at every moment, and so whether its road was clear, as if it had never been entered. Every other report still counts in full. | That the whole standing is the same as without it, down to where the stretches are cut |
 | The county lists every lane that has waited longer than its own class allows, and no other, with when it began to wait and when it was due, earliest due first. Each needs a supervisor just if it has waited longer than that time too. | The order of lanes that were due at the same moment |
 | Each route is shown with the truck of its latest handover so far. A handover changes nothing that the roads' standings, the two lists and the storms are worked out from. | |
 | A route's storms are the snowfalls in its own roads' zones, joined across just the lulls that are no longer than both the plan's gap and the route's own target. One that has ended may resume for just that long. After each, the route is first clear at the first moment when all its roads were. It's due by its own target, and its verdict follows from those times. No pass, drift or inspection changes whether a road was clear before it. | |
@@ -114,9 +135,10 @@ compiler can't prove safe are checked as the program runs, and would panic.
 |-|-|
 | tests/exact_model.tests | Compares every field of a standing with a model, on random plans, at odd times and rates, and a microsecond either side of a change. It rounds snow and salt as the library does. |
 | tests/model.tests | Compares one plan with a model that steps through each minute on each meter, and needs no rounding |
-| tests/counties.tests | Draws the random plans, and tries late, repeated and later reports on them, snow after a target was due, and one more inspection |
+| tests/counties.tests | Draws the random plans, and tries late, repeated and later reports on them, snow after a target was due, and one more inspection or withdrawal |
 | tests/resuming_snow.tests | Tries snow that resumes before, at and after a due time, on the demo's plan |
 | tests/inspections.tests | Tries inspections that raise and lower the estimate, or tie with other reports, on the demo's plan |
+| tests/withdrawals.tests | Tries withdrawals that match, nearly match or arrive first, on the demo's plan |
 | tests/extremes.tests | Looks for a panic at the largest times, depths and distances |
 | test/add.sh | Adds the library to a new project, and runs a program that uses it |
-| test/season.py | Runs a winter of 2,000 roads and half a million reports through the built program, which takes it about a second |
+| test/season.py | Runs a winter of 2,000 roads and about 650,000 reports through the built program, which takes it about a second |
