@@ -253,6 +253,8 @@ pub proof fn with_deep_findings(
     or (before.last_shallow is some(shallow) and is_no_later(after.found_deep_at, shallow.at))
 
   prove last_time(all, :plow, meter, at) == last_time(events, :plow, meter, at)
+
+  // A moment that had a deep finding still has one, so no shallow finding starts to count.
   prove every then: Moment {
     if was_found_deep(events, class, meter, then) { was_found_deep(all, class, meter, then) }
   }
@@ -281,13 +283,7 @@ pub proof fn one_more_event(done: [Event], next: Event, class: Class, meter: Int
 
   spec was = surface_from(done, class, meter, at)
   claim surface_from(done + [next], class, meter, at)
-      == if next.span.has(meter) and next.at <= at {
-        was.after(next, class.plow_at_mm)
-      } else {
-        was
-      } by {
-    cases next.action
-  }
+    == if next.span.has(meter) and next.at <= at { was.after(next, class.plow_at_mm) } else { was }
 
   all = done + [next]
   prove last_time(all, :plow, meter, at)

@@ -53,7 +53,6 @@ pub proof fn an_inspection_keeps_to_itself(
 
   claim after.plowed_at == before.plowed_at and after.salted_at == before.salted_at
 
-  an_inspection_is_noted(was, log, found, lane)
   history.with_findings(was.events_on(lane), log.events_on(lane), class, meter, at)
 }
 
@@ -76,7 +75,6 @@ pub proof fn a_deep_finding_puts_off_no_wait(
   claim if needs_pass(setting, before, since) { needs_pass(setting, after, since) }
   claim if before.drifted_at is not none { after.drifted_at is not none }
 
-  an_inspection_is_noted(was, log, found, lane)
   history.with_deep_findings(
     was.events_on(lane),
     log.events_on(lane),

@@ -14,11 +14,6 @@ spec fn RoadLog.has_entered(self, inspection: Inspection) -> Bool {
   measurement_of(@road, inspection) is some(measurement) and @inspections.has(measurement)
 }
 
-proof fn matches_are_equal(road: Road, a: Inspection, b: Inspection) {
-  require fits(road, a.lanes, a.from_m, a.to_m), fits(road, b.lanes, b.from_m, b.to_m)
-  claim (measurement_of(road, a) == measurement_of(road, b)) == is_a_match(a, b)
-}
-
 // A withdrawal applies to just the inspections that it matches, even if they haven't arrived yet.
 pub proof fn a_withdrawal_finds_its_match(
   was: RoadLog,
@@ -29,8 +24,6 @@ pub proof fn a_withdrawal_finds_its_match(
   require was.fits_inspection(withdrawal), was.fits_inspection(found)
   require log.has_gained_withdrawal(was, withdrawal)
   claim log.has_withdrawn(found) == (was.has_withdrawn(found) or is_a_match(withdrawal, found))
-
-  matches_are_equal(was.road, withdrawal, found)
 }
 
 // A withdrawal adds nothing to a lane, and takes away no pass or drift.
@@ -63,8 +56,6 @@ pub proof fn a_withdrawal_keeps_other_inspections(
   claim every event in event_between(other.at, :inspect(other.mm), other.from_m, other.to_m) {
     log.events_on(lane).has(event)
   }
-
-  a_withdrawal_finds_its_match(was, log, withdrawal, other)
 }
 
 // Whether two logs have had the same reports, apart from one inspection and its withdrawal.
