@@ -109,27 +109,63 @@ pub fn lanes_to_escalate(plan: Plan, reports: [Report], now: Moment) -> List<Tex
 
 ## What's proved, and what's only tested
 
-The proofs start at a `Plan` and `Report`s, stop at a `Standing`, and cover the calls that return.
-[src/history.stet](src/history.stet) says what a lane's passes, drifts and inspections leave on each
-meter, in whatever order they arrived, and the standing is proved against that. Below, what an
-inspection does is said of one that isn't withdrawn.
+The rules below are proved of the library, from a `Plan` and its `Report`s to a `Standing`. Where
+they say what an inspection does, they mean one that isn't withdrawn.
 
-| Proved | Where the proof stops, and tests take over |
-|-|-|
-| A plan is accepted just if it lists nothing twice, and has the class, zone and route of each road. A report is accepted just if the plan has its place, it fits the road, and it clashes with no earlier snowfall or handover. One that's refused changes nothing. | The reason that a refusal gives |
-| A pass, a drift or an inspection is noted at its own time, on just its own road, lanes and stretch, and all that was noted before is kept. A pass plows just if its blade was down, and salts just if it spread salt. | |
-| Every meter of every lane shows its last plowing, its latest inspection since (the deepest, in a tie), and its first drift that hasn't been removed. Its depth is what that inspection found plus the snow in its zone since, or without one, the snow since the plowing. The order of the passes, drifts and inspections doesn't matter, nor do repeats or later ones. Each snowfall counts once, at an even rate. | That the whole standing is the same in any order, down to where the stretches are cut |
-| Salt counts only where a truck spread it and no plow has been since, and until the time that it's found to wear away. | Finding that time from the zone's temperatures. Just some steps of it are proved: a temperature gets the right row of the table, salt lasts for between the shortest and the longest of its lifetimes (less rounding), and it doesn't outlast a later lifetime of zero. |
-| A road is clear just when no meter of any lane has a drift, or snow that reaches its class's plowing depth. A lane's wait runs from when the first of those meters got that way. A drift reopens a road until all of it is plowed or found below the plowing depth, and a raised blade clears nothing. | |
-| An inspection changes no meter outside its own lanes and stretch, or before its own time, and no meter's salt or last plowing. One that finds the plowing depth or more leaves its meters waiting, and never ends or restarts a wait, or removes a drift. If a moment's deepest finding on a meter is less, that meter is then clear, unless it drifted at the same moment. | That the whole standing for an earlier time is the same, down to where the stretches are cut |
-| A withdrawal is accepted just if the same inspection would be, and applies to just the inspections that it matches, before or after it. A withdrawn inspection leaves every meter at every moment, and so whether its road was clear, as if it had never been entered. Every other report still counts in full. | That the whole standing is the same as without it, down to where the stretches are cut |
-| The county lists every lane that has waited longer than its own class allows, and no other, with when it began to wait and when it was due, earliest due first. Each needs a supervisor just if it has waited longer than that time too. | The order of lanes that were due at the same moment |
-| Each route is shown with the truck of its latest handover so far. A handover changes nothing that the roads' standings, the two lists and the storms are worked out from. | |
-| A route's storms are the snowfalls in its own roads' zones, joined across just the lulls that are no longer than both the plan's gap and the route's own target. One that has ended may resume for just that long. After each, the route is first clear at the first moment when all its roads were. It's due by its own target, and its verdict follows from those times. No pass, drift or inspection changes whether a road was clear before it. | |
-| Snow that begins after a route's target was due doesn't change that storm's end or due time. Nor does it turn "missed" or "met late" into "met", "pending" or "snowing", then or at any later time. | |
+**Plans and reports**
+- A plan is accepted exactly when it lists nothing twice, and has each road's class, zone and route.
+- A report is accepted exactly when the plan has its place, its lanes and stretch fit the road, and it
+  clashes with no snowfall or handover that's already recorded. One that's refused changes nothing.
+- A pass, a drift or an inspection counts from its own time, and only on its own road, lanes and
+  stretch. Arriving late or twice makes no difference to any meter.
+- A pass plows exactly when its blade was down, and salts exactly when it spread salt.
 
-All that the command reads and prints is only tested. Overflows, indexes and lookups by name that the
-compiler can't prove safe are checked as the program runs, and would panic.
+**Snow, salt and drifts**
+- Each meter of each lane shows its last plowing, its latest inspection since then (the deepest, in a
+  tie), and its first drift that hasn't been removed. [src/history.stet](src/history.stet) defines these.
+- A meter's depth is what that inspection found, plus its zone's snow since. With no such inspection,
+  it's the snow since the plowing. Each snowfall counts once, at an even rate.
+- Salt counts only where a truck spread it and no plow has been since. How long it lasts is only tested.
+- A road is clear exactly when no meter of any lane has a drift, or snow at its class's plowing depth
+  or more. A lane's wait runs from when the first of those meters got that way.
+- A drift reopens a road until every meter of the drift is plowed, or found below the plowing depth.
+
+**Inspections and withdrawals**
+- An inspection changes no meter's salt or last plowing.
+- One that finds the plowing depth or more leaves its meters waiting. It never ends or restarts a
+  wait, or removes a drift.
+- One that finds less clears its meters, except where a drift, or a finding of the plowing depth or
+  more, has the same time.
+- A withdrawal is accepted exactly when the same inspection would be. It takes away every inspection
+  that it matches, whichever arrived first, and nothing else.
+- A withdrawn inspection leaves every meter, at every moment, as if it had never been entered.
+
+**Overdue lanes and trucks**
+- The overdue list has every lane that has waited longer than its class's `max_wait_minutes`, and no
+  other. It gives when each began to wait and when it was due, earliest due first.
+- The supervisor list has exactly those that have also waited longer than `supervisor_minutes`.
+- Each route shows the truck of its latest handover so far. A handover changes no wait, list or verdict.
+
+**Storms**
+- A route's storms are made of the snowfalls in its roads' zones. A lull divides two storms exactly
+  when it's longer than the plan's gap or the route's target. A storm that has ended "may resume"
+  until its lull is longer than that.
+- After each storm, a route is due by its own target, and is first clear at the first moment when all
+  its roads were. Its verdict follows from those two times.
+- Snow that begins after a route's target was due doesn't change that storm's end or due time. Nor does
+  it ever turn "missed" or "met late" into "met", "pending" or "snowing".
+
+**These are only tested:**
+- All that the command reads and prints, including that a time with another offset is the same moment,
+  and that 5 is 5.00.
+- When salt wears away. Some steps are proved, but not the whole way from a zone's temperatures to
+  that time.
+- Where a lane is cut into stretches. The proofs say what's on each meter. Tests check that the cuts
+  too stay the same when reports are reordered or repeated, a later one is added, or an inspection is
+  entered and withdrawn.
+- The reason that a refusal gives, and the order of lanes that were due at the same moment.
+- That no call panics, since the proofs cover only calls that return. Overflows, indexes and lookups by
+  name that the compiler can't prove safe are checked as the program runs.
 
 | Test | What it does |
 |-|-|
