@@ -26,6 +26,7 @@ pub fn random_case(edit rng: Rng) -> Case {
     }
 
     for _ in 0..rng.below(3) { reports.append(random_correction(edit rng, plan, road)) }
+    for _ in 0..rng.below(3) { reports.append(random_blade_correction(edit rng, road)) }
   }
 
   for route in plan.routes {
@@ -147,10 +148,16 @@ fn random_inspection(edit rng: Rng, plan: Plan, road: Road) -> Inspection {
   Inspection { at, road: road.name, lanes, from_m, to_m, mm }
 }
 
+// Names the same lanes in another order, and perhaps twice.
+fn relisted(edit rng: Rng, names: LaneNames) -> LaneNames {
+  var lanes = names + names.filter(_ => rng.below(2) == 0)
+  rng.shuffle(edit lanes)
+  lanes
+}
+
 // Says the same in another way.
 fn reworded(edit rng: Rng, found: Inspection) -> Inspection {
-  var lanes = found.lanes + found.lanes.filter(_ => rng.below(2) == 0)
-  rng.shuffle(edit lanes)
+  lanes = relisted(edit rng, found.lanes)
   (from_m, to_m) = if rng.below(2) == 0 {
     (found.from_m, found.to_m)
   } else {
@@ -176,6 +183,38 @@ fn random_correction(edit rng: Rng, plan: Plan, road: Road) -> List<Report> {
   first = random_inspection(edit rng, plan, road)
   (second, withdrawn) = (retyped(edit rng, first, road), retyped(edit rng, first, road))
   [:inspection(first), :inspection(second), :withdrawal(reworded(edit rng, withdrawn))]
+}
+
+fn random_plowing(edit rng: Rng, road: Road) -> Pass {
+  (at, lanes) = (random_moment(edit rng), random_lanes(edit rng, road))
+  (from_m, to_m) = random_ends(edit rng, road)
+  salt = rng.below(2) == 0
+  Pass { at, truck: "T0", road: road.name, lanes, from_m, to_m, blade: :down, salt }
+}
+
+// Draws one part of a pass again, which may leave it the same pass.
+fn retyped_pass(edit rng: Rng, pass: Pass, road: Road) -> Pass {
+  (from_m, to_m) = random_ends(edit rng, road)
+  match rng.below(6) {
+    0 => Pass { ..pass, at: pass.at + rng.below(2) * 1us }
+    1 => Pass { ..pass, truck: "T{rng.below(2)}" }
+    2 => Pass { ..pass, lanes: random_lanes(edit rng, road) }
+    3 => Pass { ..pass, from_m, to_m }
+    4 => Pass { ..pass, from_m: pass.to_m, to_m: pass.from_m }
+    else => resent(edit rng, pass)
+  }
+}
+
+// Reports the same pass again, with or without salt.
+fn resent(edit rng: Rng, pass: Pass) -> Pass {
+  Pass { ..pass, lanes: relisted(edit rng, pass.lanes), salt: rng.below(2) == 0 }
+}
+
+// Two plowings that are much alike, and a blade-up report that may match either, both or neither.
+fn random_blade_correction(edit rng: Rng, road: Road) -> List<Report> {
+  first = random_plowing(edit rng, road)
+  (second, raised) = (retyped_pass(edit rng, first, road), retyped_pass(edit rng, first, road))
+  [:pass(first), :pass(second), :pass(Pass { ..resent(edit rng, raised), blade: :up })]
 }
 
 fn random_road_report(edit rng: Rng, road: Road) -> Report {
@@ -355,4 +394,37 @@ test "a withdrawal takes away no pass or drift from its own time and place" (see
   case = Case { ..drawn, reports, now: at }
   withdrawal = Report.withdrawal(Inspection { at, road: road.name, lanes, from_m, to_m, mm: 0 })
   expect Case { ..case, reports: reports + [withdrawal] }.standing() == case.standing()
+}
+
+pub fn is_same_pass(a: Pass, b: Pass) -> Bool {
+  (a.truck, a.at, a.road, a.from_m, a.to_m) == (b.truck, b.at, b.road, b.from_m, b.to_m)
+    and Set<Text>.of(a.lanes) == Set<Text>.of(b.lanes)
+}
+
+test "a blade-up report takes away just the plowings that it matches, however they come" (
+  seed: u64,
+) {
+  var rng = random.new(seed)
+  drawn = random_case(edit rng)
+  road = drawn.plan.roads[0]
+  mistake = random_plowing(edit rng, road)
+  correction = Pass { ..resent(edit rng, mistake), blade: :up }
+
+  alike: List<Report> =
+    List.filled_by(rng.below(3), _ => :pass(retyped_pass(edit rng, mistake, road)))
+  others = (drawn.reports + alike).filter(
+    report => not (report is :pass(pass) and is_same_pass(pass, mistake))
+  )
+
+  var reports = copy others
+  for _ in 0..1 + rng.below(2) { reports.push(:pass(correction)) }
+  for _ in 0..rng.below(4) { reports.push(:pass(resent(edit rng, mistake))) }
+  rng.shuffle(edit reports)
+
+  // A truck that made no other pass has nothing to correct.
+  truth = others + [:pass(Pass { ..correction, truck: "spare" })]
+  for now in [drawn.now, mistake.at, minute(24 * 60)] {
+    expect Case { ..drawn, reports, now }.standing()
+      == Case { ..drawn, reports: truth, now }.standing()
+  }
 }

@@ -9,7 +9,7 @@ import /src/plan { Class, Road, Route }
 import /src/reports { Inspection, Pass, Snowfall, Temperature }
 import /src/snow { TotalMillimeters }
 import /src/storms { StormStanding, Verdict }
-import ./counties { Case, random_case }
+import ./counties { Case, is_same_pass, random_case }
 
 fn Case.falls_in(self, zone: Str) -> List<Snowfall> {
   @reports.filter_map(each => if each is :snowfall(fall) and fall.zone == zone {
@@ -89,6 +89,12 @@ fn Case.is_withdrawn(self, found: Inspection) -> Bool {
   })
 }
 
+fn Case.is_corrected(self, pass: Pass) -> Bool {
+  pass.blade is :down and @reports.any(report => {
+    report is :pass(other) and other.blade is :up and is_same_pass(other, pass)
+  })
+}
+
 fn Case.model_meter(self, road: Road, lane: Str, meter: Int) -> StretchStanding {
   var passes = List<Pass>(), drifts = List<Moment>(), inspections = List<Inspection>()
   for report in @reports {
@@ -112,6 +118,7 @@ fn Case.model_meter(self, road: Road, lane: Str, meter: Int) -> StretchStanding 
   }
 
   (falls, limit) = (@falls_in(road.zone), @class_of(road).plow_at_mm)
+  passes.retain(pass => not @is_corrected(pass))
   plowed_at = passes.filter(pass => pass.blade is :down).map(pass => pass.at).max()
   bare_at = plowed_at else minute(-1)
   salted_at = passes.filter(pass => pass.salt and pass.at >= bare_at).map(pass => pass.at).max()

@@ -57,6 +57,11 @@ fn random_reports(edit rng: random.Rng) -> List<Report> {
     reports.push(:withdrawal(found))
   }
 
+  for _ in 0..rng.below(20) {
+    :pass(pass) = random_road_report(edit rng) else continue
+    reports.extend([:pass(pass), :pass(Pass { ..pass, blade: :up, salt: rng.below(2) == 0 })])
+  }
+
   reports
 }
 
@@ -138,6 +143,15 @@ fn is_withdrawn(reports: [Report], found: Inspection) -> Bool {
   })
 }
 
+fn was_raised(reports: [Report], pass: Pass) -> Bool {
+  reports.any(report => {
+    :pass(other) = report else return false
+    other.at == pass.at
+      and other == Pass { ..pass, blade: :up, lanes: other.lanes, salt: other.salt }
+      and Set<Text>.of(other.lanes) == Set<Text>.of(pass.lanes)
+  })
+}
+
 data Meter { snow_mm: Int = 0, salt: Int = 0, is_drifted: Bool = false, waiting_since: Int? = none }
 
 // Returns the state of one meter of a lane at each minute up to `now`.
@@ -148,6 +162,7 @@ fn history(reports: [Report], road: Road, lane: Str, position: Int, now: Int) ->
     for report in reports {
       match report {
         :pass(pass) if pass.at == minute(tick) and pass.road == road.name => {
+          if pass.blade is :down and was_raised(reports, pass) { continue }
           if pass.lanes.has(lane) and (pass.from_m <= position) != (pass.to_m <= position) {
             if pass.blade is :down { is_plowed = true }
             if pass.salt { is_salted = true }
