@@ -13,7 +13,7 @@ None.
 6. A route first met its target at the first moment after the storm when all its roads were clear.
    A later drift, inspection or storm doesn't take that away.
 7. Reports that arrive late, out of order or twice give the same standing. One that contradicts
-   another is refused if the two can't both count.
+   another is refused if the two can't both count, unless they're a pass and its correction (rule 13).
 8. Snow that begins after a route's target was due never changes that storm's end or due time, and
    never turns "missed" or "met late" into "met", "pending" or "snowing".
 9. An inspection changes the condition of no meter outside its own lanes and stretch, and no standing
@@ -23,6 +23,11 @@ None.
     entered, even for a past time, and even if a verdict gets worse. So the other rules here speak
     only of inspections that aren't withdrawn.
 12. A withdrawal takes away nothing but the inspection that it matches.
+13. When passes have the same truck, moment, road, lanes, `from_m` and `to_m`, but disagree on the
+    blade, those with it down count for nothing, salt included, even for a past time, and even if a
+    verdict gets worse. So the other rules here speak only of passes that aren't corrected in this way.
+14. A blade-up report takes away nothing but the blade-down passes that it matches, in whatever order
+    they arrive, and however often.
 
 ## Other rules
 - Neither salt nor a thaw melts snow in the estimate, since a guessed melting rate could call a road

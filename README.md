@@ -92,6 +92,21 @@ a list, and a verdict may get worse. Only inspections can be withdrawn.
 - Reports count in any order, so a withdrawal takes away every copy of its inspection, even one that's
   entered later. To undo a withdrawal, remove it from the reports.
 
+**To correct a pass whose blade was really up,** copy it and change `blade` to `"up"`:
+
+    {"type": "pass", "at": "2027-01-07T07:00:00Z", "truck": "T1", "road": "Main St", "lanes": ["east", "west"], "from_m": 0, "to_m": 4000, "blade": "down"}
+    {"type": "pass", "at": "2027-01-07T07:00:00Z", "truck": "T1", "road": "Main St", "lanes": ["east", "west"], "from_m": 0, "to_m": 4000, "blade": "up"}
+
+The report with the blade down then counts for nothing, even in standings for past times. Its salt goes
+too, so keep `"salt": true` in the correction if the truck did spread salt.
+
+- The two need the same truck, moment, road, lanes, `from_m` and `to_m`. The time may have another
+  offset, and the lanes may be reordered or repeated, but a run the other way is another pass.
+- The blade-up report wins in any order. So if that's the wrong one, entering the pass again with the
+  blade down doesn't help.
+
+**Any other wrong pass, drift or snowfall must be removed from the reports.** No report takes it back.
+
 ## The library
 
 [snow_routes.stet](snow_routes.stet) lists what a Stet program can use. It needs no files or clock.

@@ -24,7 +24,8 @@ pub data Temperature { at: Moment, zone: Name, celsius: Celsius }
 pub type Blade = up | down
 
 // A truck's run along a road, in either direction. It has no defaults for the lanes, the stretch or
-// the blade, so that a pass never gets credit for something that its report left out.
+// the blade, so that a pass never gets credit for something that its report left out. If one
+// pass is reported with the blade both up and down, only the reports with it up count.
 pub data Pass {
   at: Moment,
   truck: Name,

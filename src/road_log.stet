@@ -7,29 +7,41 @@ import ./lanes { Action, Event }
 import ./periods { Period, covers }
 import ./plan { Class, Road }
 import ./replay { Replay, is_true_to, shows, was_waiting }
-import ./reports { Drift, Inspection, Pass, Refusal }
+import ./reports { Blade, Drift, Inspection, Pass, Refusal }
 import ./snow { Fall }
 import ./units { Meters, Millimeters, Name, Span }
 
-// A lane's passes and drifts, in the order in which they arrived.
+// A lane's drifts, in the order in which they arrived.
 data LaneLog { name: Name, events: List<Event> = [] }
+
+// What two reports of one pass share, however they were written. It has a Bool for each of its
+// road's lanes.
+data Run { at: Moment, truck: Name, span: Span, is_reversed: Bool, covers_lane: List<Bool> }
+
+data LoggedPass { run: Run, blade: Blade, salt: Bool }
 
 // What an inspection says, however it was written. It has a Bool for each of its road's lanes.
 data Measurement { event: Event, covers_lane: List<Bool> }
 
-// An inspection is kept whole, since one lane's share of it doesn't say which other lanes it had.
+// Passes and inspections are kept whole, since one lane's share doesn't say which other lanes they
+// had.
 pub type RoadLog {
   pub readonly road: Road,
   lanes: List<LaneLog>,
+  passes: List<LoggedPass> = [],
+  raised: Set<Run> = Set(),  // The runs that any report gave with the blade up.
   inspections: List<Measurement> = [],
   withdrawn: Set<Measurement> = Set(),  // These are kept, as their inspections may arrive later.
 }
   // Each of the road's lanes has a log, so that none can be left out of its standing.
   claim @lanes.size == @road.lanes.size and every i, lane in @lanes { lane.name == @road.lanes[i] }
+  claim every each in @passes { each.run.covers_lane.size == @lanes.size }
   claim every each in @inspections { each.covers_lane.size == @lanes.size }
 
 pub spec fn RoadLog.is_empty(self) -> Bool {
-  @inspections.is_empty()
+  @passes.is_empty()
+    and @raised.is_empty()
+    and @inspections.is_empty()
     and @withdrawn.is_empty()
     and every lane in @lanes { lane.events.is_empty() }
 }
@@ -54,9 +66,14 @@ spec fn event_between(at: Moment, action: Action, start: Meters, end: Meters) ->
   [Event { at, action, span: Span { from_m: min(start, end), to_m: max(start, end) } }]
 }
 
+spec fn RoadLog.has_the_passes_of(self, other: RoadLog) -> Bool {
+  @passes == other.passes and @raised == other.raised
+}
+
 // Whether this is the log that it `was`, with just these events added to just these lanes.
 spec fn RoadLog.has_gained(self, was: RoadLog, lane_names: [Name], events: [Event]) -> Bool {
   @road == was.road
+    and @has_the_passes_of(was)
     and @inspections == was.inspections
     and @withdrawn == was.withdrawn
     and @lanes.size == was.lanes.size
@@ -65,19 +82,28 @@ spec fn RoadLog.has_gained(self, was: RoadLog, lane_names: [Name], events: [Even
     }
 }
 
-// A pass plows just if its blade was down, and salts just if it spread salt.
-spec fn events_of(pass: Pass) -> [Event] {
-  plowing = event_between(pass.at, :plow, pass.from_m, pass.to_m)
-  salting = event_between(pass.at, :salt, pass.from_m, pass.to_m)
-  (if pass.blade is :down { plowing } else { [] }) + (if pass.salt { salting } else { [] })
-}
-
 pub spec fn RoadLog.fits_pass(self, pass: Pass) -> Bool {
   fits(@road, pass.lanes, pass.from_m, pass.to_m)
 }
 
+spec fn run_of(road: Road, pass: Pass) -> Run? {
+  Pass { at, truck, from_m, to_m, .. } = pass
+  if from_m == to_m { return none }
+  span = Span { from_m: min(from_m, to_m), to_m: max(from_m, to_m) }
+  covers_lane = road.lanes.map(name => pass.lanes.has(name))
+  Run { at, truck, span, is_reversed: to_m < from_m, covers_lane }
+}
+
 pub spec fn RoadLog.has_gained_pass(self, was: RoadLog, pass: Pass) -> Bool {
-  @has_gained(was, pass.lanes, events_of(pass))
+  @road == was.road
+    and @lanes == was.lanes
+    and @inspections == was.inspections
+    and @withdrawn == was.withdrawn
+    and run_of(@road, pass) is some(run)
+    and @passes == was.passes + [LoggedPass { run, blade: pass.blade, salt: pass.salt }]
+    and every each: Run {
+      @raised.has(each) == (was.raised.has(each) or (pass.blade is :up and each == run))
+    }
 }
 
 pub fn RoadLog.add_pass(edit self, pass: Pass) {
@@ -85,10 +111,17 @@ pub fn RoadLog.add_pass(edit self, pass: Pass) {
   claim if succeeds { @has_gained_pass(old self, pass) } else { identical(self, old self) }
 
   span = @span_between(pass.from_m, pass.to_m)
-  var events = List<Event>()
-  if pass.blade is :down { events.push(Event { at: pass.at, action: :plow, span }) }
-  if pass.salt { events.push(Event { at: pass.at, action: :salt, span }) }
-  @add_events(pass.lanes, events)
+  @check_lanes(pass.lanes)
+  run = Run {
+    at: pass.at,
+    truck: pass.truck,
+    span,
+    is_reversed: pass.to_m < pass.from_m,
+    covers_lane: @road.lanes.map(name => pass.lanes.has(name)),
+  }
+
+  if pass.blade is :up { @raised.put(run) }
+  @passes.push(LoggedPass { run, blade: pass.blade, salt: pass.salt })
 }
 
 // A drift covers every lane, and reaches the road's end, unless it says otherwise.
@@ -123,6 +156,7 @@ spec fn measurement_of(road: Road, inspection: Inspection) -> Measurement? {
 pub spec fn RoadLog.has_gained_inspection(self, was: RoadLog, inspection: Inspection) -> Bool {
   @road == was.road
     and @lanes == was.lanes
+    and @has_the_passes_of(was)
     and measurement_of(@road, inspection) is some(measurement)
     and @inspections == was.inspections + [measurement]
     and @withdrawn == was.withdrawn
@@ -146,6 +180,7 @@ spec fn RoadLog.has_withdrawn(self, inspection: Inspection) -> Bool {
 pub spec fn RoadLog.has_gained_withdrawal(self, was: RoadLog, inspection: Inspection) -> Bool {
   @road == was.road
     and @lanes == was.lanes
+    and @has_the_passes_of(was)
     and @inspections == was.inspections
     and every each: Measurement {
       @withdrawn.has(each) == (was.withdrawn.has(each) or measurement_of(@road, inspection) == each)
@@ -191,6 +226,30 @@ fn RoadLog.add_events(edit self, lane_names: [Name], events: [Event]) {
   }
 }
 
+// A pass plows just if its blade was down, and salts just if it spread salt.
+spec fn LoggedPass.made(self, event: Event) -> Bool {
+  event.at == @run.at
+    and event.span == @run.span
+    and ((event.action is :plow and @blade is :down) or (event.action is :salt and @salt))
+}
+
+// Whether a pass was reported with the blade down, and with it up too.
+spec fn RoadLog.has_corrected(self, pass: LoggedPass) -> Bool {
+  pass.blade is :down and @raised.has(pass.run)
+}
+
+spec fn RoadLog.counts_on(self, lane: Int, pass: LoggedPass) -> Bool {
+  pass.run.covers_lane.get(lane) == true and not @has_corrected(pass)
+}
+
+spec fn events_of(pass: LoggedPass) -> [Event] {
+  claim every event: Event { result.has(event) == pass.made(event) }
+
+  Run { at, span, .. } = pass.run
+  (if pass.blade is :down { [Event { at, action: :plow, span }] } else { [] })
+    + (if pass.salt { [Event { at, action: :salt, span }] } else { [] })
+}
+
 // All that counts on the lane at this position.
 spec fn RoadLog.events_on(self, lane: Int) -> [Event] {
   opaque
@@ -198,21 +257,35 @@ spec fn RoadLog.events_on(self, lane: Int) -> [Event] {
   claim every event: Event {
     result.has(event)
       == (@lanes.get(lane) is some(own)
-        and (own.events.has(event) or any each in @inspections {
-          each.event == event and each.covers_lane.get(lane) == true and not @withdrawn.has(each)
-        }))
+        and (own.events.has(event)
+          or (any pass in @passes { @counts_on(lane, pass) and pass.made(event) })
+          or any each in @inspections {
+            each.event == event and each.covers_lane.get(lane) == true and not @withdrawn.has(each)
+          }))
   }
 
   log = @lanes.get(lane) else return []
+  passing = @passes.flat_map(pass => if @counts_on(lane, pass) { events_of(pass) } else { [] })
   counted =
     @inspections.filter(each => each.covers_lane.get(lane) == true and not @withdrawn.has(each))
-  log.events + counted.map(each => each.event)
+  log.events + passing + counted.map(each => each.event)
 }
 
 fn RoadLog.gather_events(self, lane: Int) -> List<Event> {
   claim result == @events_on(lane)
 
   var events = copy @lanes[lane].events
+  for LoggedPass { run, blade, salt } in @passes {
+    if not run.covers_lane[lane] or (blade is :down and @raised.has(run)) { continue }
+    if blade is :down {
+      events.push(Event { at: run.at, action: :plow, span: run.span })
+    }
+
+    if salt {
+      events.push(Event { at: run.at, action: :salt, span: run.span })
+    }
+  }
+
   for each in @inspections {
     if each.covers_lane[lane] and not @withdrawn.has(each) { events.push(each.event) }
   }
