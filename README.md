@@ -125,7 +125,7 @@ pub fn lanes_to_escalate(plan: Plan, reports: [Report], now: Moment) -> List<Tex
 ## What's proved, and what's only tested
 
 The rules below are proved of the library, from a `Plan` and its `Report`s to a `Standing`. Where
-they say what an inspection does, they mean one that isn't withdrawn.
+they say what an inspection or a pass does, they mean one that isn't withdrawn or corrected.
 
 **Plans and reports**
 - A plan is accepted exactly when it lists nothing twice, and has each road's class, zone and route.
@@ -134,6 +134,9 @@ they say what an inspection does, they mean one that isn't withdrawn.
 - A pass, a drift or an inspection counts from its own time, and only on its own road, lanes and
   stretch. Arriving late or twice makes no difference to any meter.
 - A pass plows exactly when its blade was down, and salts exactly when it spread salt.
+- A blade-up report takes away every blade-down pass that it matches, whichever arrived first and
+  however often, and nothing else. Every meter, at every moment, is as if those had never been entered.
+- A blade-up report never clears a road, and reopens one only if it corrects a pass.
 
 **Snow, salt and drifts**
 - Each meter of each lane shows its last plowing, its latest inspection since then (the deepest, in a
@@ -176,8 +179,8 @@ they say what an inspection does, they mean one that isn't withdrawn.
 - When salt wears away. Some steps are proved, but not the whole way from a zone's temperatures to
   that time.
 - Where a lane is cut into stretches. The proofs say what's on each meter. Tests check that the cuts
-  too stay the same when reports are reordered or repeated, a later one is added, or an inspection is
-  entered and withdrawn.
+  too stay the same when reports are reordered or repeated, a later one is added, an inspection is
+  entered and withdrawn, or a pass is entered and corrected.
 - The reason that a refusal gives, and the order of lanes that were due at the same moment.
 - That no call panics, since the proofs cover only calls that return. Overflows, indexes and lookups by
   name that the compiler can't prove safe are checked as the program runs.
@@ -186,10 +189,11 @@ they say what an inspection does, they mean one that isn't withdrawn.
 |-|-|
 | tests/exact_model.tests | Compares every field of a standing with a model, on random plans, at odd times and rates, and a microsecond either side of a change. It rounds snow and salt as the library does. |
 | tests/model.tests | Compares one plan with a model that steps through each minute on each meter, and needs no rounding |
-| tests/counties.tests | Draws the random plans, and tries late, repeated and later reports on them, snow after a target was due, and one more inspection or withdrawal |
+| tests/counties.tests | Draws the random plans, and tries late, repeated and later reports on them, snow after a target was due, and one more inspection, withdrawal or corrected pass |
 | tests/resuming_snow.tests | Tries snow that resumes before, at and after a due time, on the demo's plan |
 | tests/inspections.tests | Tries inspections that raise and lower the estimate, or tie with other reports, on the demo's plan |
 | tests/withdrawals.tests | Tries withdrawals that match, nearly match or arrive first, on the demo's plan |
+| tests/corrected_passes.tests | Tries blade-up reports that match, nearly match or arrive first, on the demo's plan |
 | tests/extremes.tests | Looks for a panic at the largest times, depths and distances |
 | test/add.sh | Adds the library to a new project, and runs a program that uses it |
 | test/season.py | Runs a winter of 2,000 roads and about 650,000 reports through the built program, which takes it about a second |

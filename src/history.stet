@@ -266,6 +266,28 @@ pub proof fn with_deep_findings(
       and survives(lost.at, kept?.at))
 }
 
+// With fewer plows a meter loses no drift or finding, and may get back some that they had removed.
+pub proof fn with_fewer_plows(all: [Event], fewer: [Event], class: Class, meter: Int, at: Moment) {
+  require every event in fewer { all.has(event) or event.action is :salt }
+  require every event in all { fewer.has(event) or event.action is :salt | :plow }
+
+  spec before = surface_from(all, class, meter, at)
+  spec after = surface_from(fewer, class, meter, at)
+  claim if after.plowed_at is some(earlier) { before.plowed_at is some(last) and earlier <= last }
+  claim is_no_later(after.drifted_at, before.drifted_at)
+  claim is_no_later(after.found_deep_at, before.found_deep_at)
+  claim after.last_shallow == before.last_shallow
+    or (before.last_shallow is none
+      and after.last_shallow is some(shallow)
+      and not survives(shallow.at, before.plowed_at))
+
+  prove every then: Moment {
+    was_found_deep(fewer, class, meter, then) == was_found_deep(all, class, meter, then)
+  }
+
+  prove last_shallow(fewer, class, meter, at) == last_shallow(all, class, meter, at)
+}
+
 // Whether one event may be applied before another.
 pub spec fn may_precede(a: Event, b: Event) -> Bool {
   a.at < b.at or (a.at == b.at and a.action.rank() <= b.action.rank())

@@ -37,56 +37,19 @@ proof fn a_drift_stays_until_removed(
     and since <= at
 }
 
-// A truck with its blade up neither clears a road nor reopens it, even if it spreads salt.
-pub proof fn a_raised_blade_clears_nothing(
-  was: RoadLog,
-  log: RoadLog,
-  pass: Pass,
-  setting: Setting,
-  at: Moment,
-) {
-  require log.has_gained_pass(was, pass), pass.blade is :up
-  claim log.was_clear(setting, at) == was.was_clear(setting, at)
-
-  length = log.road.length_m
-  prove every i in 0..log.lanes.size {
-    was_waiting(setting, log.events_on(i), length, at)
-      == was_waiting(setting, was.events_on(i), length, at)
-  } by {
-    salt_changes_no_wait(log.events_on(i), was.events_on(i), length, setting, at)
-  }
-}
-
-proof fn salt_changes_no_wait(
-  all: [Event],
-  events: [Event],
-  length: Int,
-  setting: Setting,
-  at: Moment,
-) {
-  require every event in events { all.has(event) }
-  require every event in all { events.has(event) or event.action is :salt }
-  claim was_waiting(setting, all, length, at) == was_waiting(setting, events, length, at)
-
-  prove every meter in 0..length {
-    needs_pass(setting, surface_from(all, setting.class, meter, at), at)
-      == needs_pass(setting, surface_from(events, setting.class, meter, at), at)
-  } by {
-    history.same_but_for_salt(all, events, setting.class, meter, at)
-  }
-}
-
 // No pass, drift or inspection changes whether a road was clear before it.
 pub proof fn the_past_is_kept(
   was: RoadLog,
   log: RoadLog,
   lane_names: [Name],
   events: [Event],
+  pass: Pass,
   found: Inspection,
   setting: Setting,
   at: Moment,
 ) {
   require (log.has_gained(was, lane_names, events) and every event in events { at < event.at })
+    or (log.has_gained_pass(was, pass) and at < pass.at)
     or (log.has_gained_inspection(was, found) and at < found.at)
   claim log.was_clear(setting, at) == was.was_clear(setting, at)
 
@@ -96,6 +59,7 @@ pub proof fn the_past_is_kept(
         == surface_from(was.events_on(i), setting.class, meter, at)
     }
   } by {
+    if log.has_gained_pass(was, pass) { a_pass_keeps_to_its_moment(was, log, pass, i) }
     if log.has_gained_inspection(was, found) { an_inspection_is_noted(was, log, found, i) }
     history.same_events_same_surface(log.events_on(i), was.events_on(i), setting.class, meter, at)
   }

@@ -141,6 +141,13 @@ pub proof fn none_before_a_pass(snow: Accumulation, plowed_at: Moment, at: Momen
   claim snow.depth_since(plowed_at, at) <= 0
 }
 
+// An earlier pass leaves at least as much snow as a later one.
+pub proof fn more_since_earlier(snow: Accumulation, earlier: Moment?, later: Moment, at: Moment) {
+  claim if (earlier else later) <= later {
+    snow.depth_since(earlier, at) >= snow.depth_since(later, at)
+  }
+}
+
 // Snow that hasn't begun adds nothing to a depth.
 pub proof fn later_snow_adds_nothing(
   a: Accumulation,

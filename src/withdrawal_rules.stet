@@ -60,12 +60,15 @@ pub proof fn a_withdrawal_keeps_other_inspections(
 
 // Whether two logs have had the same reports, apart from one inspection and its withdrawal.
 spec fn RoadLog.differs_only_by(self, other: RoadLog, inspection: Inspection) -> Bool {
-  @road == other.road and @lanes == other.lanes and every each: Measurement {
-    if measurement_of(@road, inspection) != each {
-      @inspections.has(each) == other.inspections.has(each)
-        and @withdrawn.has(each) == other.withdrawn.has(each)
+  @road == other.road
+    and @lanes == other.lanes
+    and @has_the_passes_of(other)
+    and every each: Measurement {
+      if measurement_of(@road, inspection) != each {
+        @inspections.has(each) == other.inspections.has(each)
+          and @withdrawn.has(each) == other.withdrawn.has(each)
+      }
     }
-  }
 }
 
 // However often it was entered, before its withdrawal or after, a withdrawn inspection leaves every
