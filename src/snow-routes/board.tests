@@ -65,3 +65,28 @@ test show_duration {
   60m   => "1h 00m"
   1501m => "25h 01m"
 }
+
+test "a snowfall feed that stops is shown as silent" {
+  first_hour: List<Report> = [valley_snow(0, 60, 10)]
+  board = board_after(first_hour, minute(600))
+  expect rows_for(board, "town")
+    == ["town - 2027-01-07 01:00 2027-01-07 04:00 2027-01-07 01:00 met"]
+  expect board.contains("""
+    no storm yet
+
+    Snowfall reported:
+    zone    up to             silent for
+    valley  2027-01-07 01:00  9h 00m
+    ridge   -                 -
+
+    All lanes:
+    """)
+  expect rows_for(board_after(first_hour, minute(30)), "valley")
+    == ["valley 2027-01-07 00:30 0h 00m"]
+}
+
+test "a report of 0 mm ends a silence, and one that hasn't begun doesn't" {
+  reports = [valley_snow(0, 60, 10), valley_snow(60, 570, 0), valley_snow(660, 720, 5)]
+  expect rows_for(board_after(reports, minute(600)), "valley") == ["valley 2027-01-07 09:30 0h 30m"]
+  expect rows_for(board_after(reports, minute(660)), "valley") == ["valley 2027-01-07 11:00 0h 00m"]
+}

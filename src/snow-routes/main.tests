@@ -162,3 +162,13 @@ test "a withdrawal matches however it's written, and leaves no trace in the outp
     expect run_command(command, input: "{storm}{mistake}\n{withdrawal}") == never_entered
   })
 }
+
+test "the JSON says how far each zone's snowfall is reported, if at all" with scenarios {
+  first_hour = `{"type": "snowfall", "zone": "valley", "from": "2027-01-07T00:00:00Z", "to": "2027-01-07T01:00:00Z", "mm": 10}`
+  with_tool(() => {
+    output = run_command("plan --json --at 2027-01-07T10:00:00Z", input: first_hour).stdout
+    expect output.contains(
+      `"zones":[{"name":"valley","reported_until":"2027-01-07T01:00:00.000Z"},{"name":"ridge"}]`
+    )
+  })
+}
