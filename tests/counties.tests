@@ -77,7 +77,9 @@ fn random_plan(edit rng: Rng) -> Plan {
 
   rng.shuffle(edit salt_lifetimes)
 
-  zones: List<Name> = List.filled_by(1 + rng.below(3), i => "zone {i}")
+  var zones: List<Name> = List.filled_by(1 + rng.below(3), i => "zone {i}")
+  rng.shuffle(edit zones)
+
   routes = List.filled_by(1 + rng.below(3), i => Route {
     name: "route {i}",
     after_storm_minutes: random_minutes(edit rng),

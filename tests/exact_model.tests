@@ -1,5 +1,6 @@
 // Compares every field of a standing, to the microsecond, with a model that works each one out from
 // the raw reports. It calls none of the library's helpers, so that they can't share a mistake.
+import json { Json }
 import random
 import /src/conditions { Condition, LaneStanding, RoadStanding, StretchStanding }
 import /src/county { RouteStanding, Standing }
@@ -258,6 +259,19 @@ fn Case.model_route(self, route: Route) -> RouteStanding {
   }
 }
 
+data ZoneStanding { name: Text, reported_until: Moment? }
+
+ZoneStanding is Json
+
+fn Case.model_zone(self, name: Str) -> ZoneStanding {
+  falls = @falls_in(name)
+  if falls.any(fall => fall.from <= @now <= fall.to) {
+    return ZoneStanding { name, reported_until: @now }
+  }
+
+  ZoneStanding { name, reported_until: falls.map(fall => fall.to).filter(end => end < @now).max() }
+}
+
 // The model doesn't say where a lane is cut into stretches, so this cuts it at every meter.
 fn by_the_meter(take road: RoadStanding) -> RoadStanding {
   for edit lane in road.lanes {
@@ -277,6 +291,8 @@ fn check_against_model(case: Case) {
   expect standing.roads.map(road => by_the_meter(road))
     == case.plan.roads.map(road => case.model_road(road))
   expect standing.routes == case.plan.routes.map(route => case.model_route(route))
+  zones = json.encode(case.plan.zones.map(zone => case.model_zone(zone)))
+  expect json.encode(standing).contains("\"zones\":{zones}")
 
   overdue =
     case.plan.roads.flat_map(road => case.model_overdue(road)).sorted_by(lane => lane.due_at)
@@ -300,6 +316,10 @@ fn turning_points(case: Case, standing: Standing) -> List<Moment> {
   for storm in standing.routes.flat_map(route => route.storms) {
     points.extend([storm.started_at, storm.ended_at, storm.due_at, storm.first_clear_at])
     points.push(storm.ended_at.map(at => at + case.plan.storm_gap_minutes * 1m))
+  }
+
+  for report in case.reports {
+    if report is :snowfall(fall) { points.extend([fall.from, fall.to]) }
   }
 
   points.filter_map(point => point)
