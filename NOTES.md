@@ -46,7 +46,8 @@ None.
   never part of one. One that matches nothing is accepted.
 - By rule 7, a withdrawal takes away every copy of its inspection, including one that arrives after
   it. So a withdrawal can't be undone by entering the same inspection again.
-- Time with no snowfall report counts as dry.
+- Time with no snowfall report counts as dry. Every zone shows how far its snowfall is reported, even
+  one with no roads. Temperatures don't count as such reports.
 - A route's after-storm target is that all of its roads are clear at once. Clear means no drift, and
   snow below the plowing depth, and not bare pavement. So a light storm's target can be met with no
   pass.

@@ -54,6 +54,14 @@ The board shows whole minutes, but verdicts go by the exact times. So a route th
 Times are RFC 3339, with any offset, and distances are whole meters from a road's start. Depths and
 temperatures have up to two decimal places, and a depth is at most 100,000 mm.
 
+**Report dry spells as 0 mm.** Time with no snowfall report counts as dry, so a feed that has stopped
+can make a storm look over, and its roads clear. The board's "Snowfall reported" shows how long each
+zone has been silent, and with dry spells reported, any long silence means that reports are missing.
+
+Its "up to", which is `reported_until` in a standing's `zones`, is the latest end of the zone's
+snowfall reports that have begun by the moment shown, but never later than that moment. A zone with no
+such report has none, and shows "-". A gap between two reports isn't shown.
+
 **An inspection** corrects the estimate. Its `mm` is the deepest snow found on its lanes and stretch,
 drifts included, and 0 means bare:
 
@@ -143,6 +151,8 @@ they say what an inspection or a pass does, they mean one that isn't withdrawn o
   tie), and its first drift that hasn't been removed. [src/history.stet](src/history.stet) defines these.
 - A meter's depth is what that inspection found, plus its zone's snow since. With no such inspection,
   it's the snow since the plowing. Each snowfall counts once, at an even rate.
+- Each of the plan's zones is listed, in order, with the latest end of its snowfall reports that have
+  begun, even dry ones, but no later than the moment shown.
 - Salt counts only where a truck spread it and no plow has been since. How long it lasts is only tested.
 - A road is clear exactly when no meter of any lane has a drift, or snow at its class's plowing depth
   or more. A lane's wait runs from when the first of those meters got that way.

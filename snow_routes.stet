@@ -40,6 +40,7 @@ pub type OverdueLane = escalation.OverdueLane
 pub type RouteStanding = county.RouteStanding
 pub type StormStanding = storms.StormStanding
 pub type Verdict = storms.Verdict
+pub type ZoneStanding = county.ZoneStanding
 pub type RoadStanding = conditions.RoadStanding
 pub type LaneStanding = conditions.LaneStanding
 pub type StretchStanding = conditions.StretchStanding

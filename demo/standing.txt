@@ -14,6 +14,11 @@ route  truck  storm ended       due               first clear       verdict
 town   T1     2027-01-07 06:00  2027-01-07 09:00  2027-01-07 06:50  met (unless snow resumes)
 hills  T3     2027-01-07 06:00  2027-01-07 10:00  -                 pending (unless snow resumes)
 
+Snowfall reported:
+zone    up to             silent for
+valley  2027-01-07 06:00  3h 00m
+ridge   2027-01-07 06:00  3h 00m
+
 All lanes:
 road      lane   condition  snow   salted  inspected  needs a pass at
 Main St   east   clear      0 mm   4000 m  -          -

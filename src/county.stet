@@ -104,11 +104,15 @@ pub fn County.record(edit self, report: Report) fails Refusal {
 
 pub data RouteStanding { name: Text, truck: Text?, storms: List<StormStanding> }
 
+// Time after `reported_until` counts as dry, though nobody has said that it was.
+pub data ZoneStanding { name: Text, reported_until: Moment? }
+
 pub data Standing {
   at: Moment,
   overdue: List<OverdueLane>,             // The one that was due first comes first.
   needing_supervisor: List<OverdueLane>,  // These are in `overdue` too.
   routes: List<RouteStanding>,
+  zones: List<ZoneStanding> = [],  // The default is for JSON that was written without them.
   roads: List<RoadStanding>,
 }
 
@@ -131,6 +135,9 @@ pub fn County.standing(self, now: Moment) -> Standing {
   // Each route is shown with the truck that it was last handed to.
   claim @shows_every_truck(result.routes, now)
 
+  // Each of the plan's zones is shown with how far its snowfall has been reported.
+  claim @ground.shows_every_zone(result.zones, now)
+
   // The waits depend on the ground alone.
   claim result.roads == @ground.assess_roads(now).map(road => road.standing)
   claim result.overdue == @ground.list_overdue(result.roads, now)
@@ -141,7 +148,16 @@ pub fn County.standing(self, now: Moment) -> Standing {
   overdue = @ground.list_overdue(roads, now)
   needing_supervisor = overdue.filter(lane => lane.needs_supervisor)
   routes = @judge_routes(assessments, now)
-  Standing { at: now, overdue, needing_supervisor, routes, roads }
+  Standing { at: now, overdue, needing_supervisor, routes, zones: @ground.list_zones(now), roads }
+}
+
+fn Ground.list_zones(self, now: Moment) -> List<ZoneStanding> {
+  claim @shows_every_zone(result, now)
+
+  @network.zones.map(name => {
+    weather = @zones.get(name) else panic("County.new made a place for each zone")
+    ZoneStanding { name, reported_until: weather.reported_until(now) }
+  })
 }
 
 fn County.judge_routes(self, assessments: [Assessment], now: Moment) -> List<RouteStanding> {

@@ -72,6 +72,16 @@ spec fn County.shows_every_truck(self, routes: [RouteStanding], now: Moment) -> 
   }
 }
 
+spec fn Ground.shows_every_zone(self, zones: [ZoneStanding], now: Moment) -> Bool {
+  opaque
+
+  zones.size == @network.zones.size and every i, name in @network.zones {
+    zones[i].name == name
+      and @zones.get(name) is some(weather)
+      and weather.is_reported_until(zones[i].reported_until, now)
+  }
+}
+
 // A road's own class, and its own zone's weather.
 spec fn Ground.setting_for(self, road: Road, now: Moment) -> Setting? {
   class = try @network.classes.get(road.class)

@@ -99,6 +99,7 @@ pub fn Network.new(plan: Plan) -> Network {
       and (every route in plan.routes { result.routes.get(route.name) == route })
       and (every road in plan.roads { result.roads.get(road.name) == road })
       and result.salt_lifetimes == plan.salt_lifetimes
+      and result.zones == plan.zones
       and result.storm_gap == plan.storm_gap_minutes * 1m
   }
 

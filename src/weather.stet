@@ -55,6 +55,24 @@ pub fn Weather.add_fall(edit self, fall: Fall) {
 
 pub fn Weather.falls(self) -> List<Fall> { @falls_by_start.values() }
 
+// Whether this is the latest end of the reports that have begun, even dry ones, but no later than
+// `now`. It's none just if no report has begun.
+pub spec fn Weather.is_reported_until(self, until: Moment?, now: Moment) -> Bool {
+  opaque
+
+  last = until else return every fall in @noted_falls() { fall.from > now }
+  (any fall in @noted_falls() { fall.from <= now and last == min(fall.to, now) })
+    and every fall in @noted_falls() { fall.from > now or min(fall.to, now) <= last }
+}
+
+pub fn Weather.reported_until(self, now: Moment) -> Moment? {
+  claim @is_reported_until(result, now)
+
+  // No two of the falls overlap, so the last one to begin is the last to end.
+  latest = try @falls_by_start.iter().at_most(now).descending().first()
+  min(latest.value.to, now)
+}
+
 pub fn Weather.snow(self) -> Accumulation {
   claim result.falls() == @noted_falls()
 

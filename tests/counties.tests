@@ -268,7 +268,7 @@ test "what happens later doesn't change how things stood" (seed: u64) {
   var rng = random.new(seed)
   case = random_case(edit rng)
   reports = case.reports.filter(report => match report {
-    :snowfall(fall) => fall.from < case.now
+    :snowfall(fall) => fall.from <= case.now
     :temperature(reading) => reading.at <= case.now
     :pass(pass) => pass.at <= case.now
     :drift(drift) => drift.at <= case.now

@@ -1,9 +1,8 @@
 // Compares every field of a standing, to the microsecond, with a model that works each one out from
 // the raw reports. It calls none of the library's helpers, so that they can't share a mistake.
-import json { Json }
 import random
 import /src/conditions { Condition, LaneStanding, RoadStanding, StretchStanding }
-import /src/county { RouteStanding, Standing }
+import /src/county { RouteStanding, Standing, ZoneStanding }
 import /src/escalation { OverdueLane }
 import /src/helpers { minute }
 import /src/plan { Class, Road, Route }
@@ -259,10 +258,6 @@ fn Case.model_route(self, route: Route) -> RouteStanding {
   }
 }
 
-data ZoneStanding { name: Text, reported_until: Moment? }
-
-ZoneStanding is Json
-
 fn Case.model_zone(self, name: Str) -> ZoneStanding {
   falls = @falls_in(name)
   if falls.any(fall => fall.from <= @now <= fall.to) {
@@ -291,8 +286,7 @@ fn check_against_model(case: Case) {
   expect standing.roads.map(road => by_the_meter(road))
     == case.plan.roads.map(road => case.model_road(road))
   expect standing.routes == case.plan.routes.map(route => case.model_route(route))
-  zones = json.encode(case.plan.zones.map(zone => case.model_zone(zone)))
-  expect json.encode(standing).contains("\"zones\":{zones}")
+  expect standing.zones == case.plan.zones.map(zone => case.model_zone(zone))
 
   overdue =
     case.plan.roads.flat_map(road => case.model_overdue(road)).sorted_by(lane => lane.due_at)

@@ -1,6 +1,6 @@
 // Lays a standing out for a dispatcher to read.
 import snow_routes {
-  LaneStanding, OverdueLane, RoadStanding, RouteStanding, Standing, StormStanding,
+  LaneStanding, OverdueLane, RoadStanding, RouteStanding, Standing, StormStanding, ZoneStanding,
 }
 import time
 import unicode
@@ -16,6 +16,11 @@ pub fn render(standing: Standing) -> Text {
       "After-storm targets",
       ["route", "truck", "storm ended", "due", "first clear", "verdict"],
       standing.routes.flat_map(route_rows),
+    ),
+    section(
+      "Snowfall reported",
+      ["zone", "up to", "silent for"],
+      standing.zones.map(zone => zone_row(zone, standing.at)),
     ),
     section(
       "All lanes",
@@ -58,6 +63,11 @@ fn route_rows(route: RouteStanding) -> List<List<Text>> {
 fn show_verdict(storm: StormStanding) -> Text {
   verdict = storm.verdict.name.replace("_", " ")
   if storm.may_resume { "{verdict} (unless snow resumes)" } else { verdict }
+}
+
+fn zone_row(zone: ZoneStanding, now: Moment) -> List<Text> {
+  until = zone.reported_until else return [zone.name, "-", "-"]
+  [zone.name, show_time(until), show_duration(now - until)]
 }
 
 fn road_rows(road: RoadStanding) -> List<List<Text>> {

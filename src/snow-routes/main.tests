@@ -172,3 +172,9 @@ test "the JSON says how far each zone's snowfall is reported, if at all" with sc
     )
   })
 }
+
+test "a standing that was saved as JSON without zones can still be read" {
+  saved =
+    `{"at":"2027-01-07T00:00:00.000Z","overdue":[],"needing_supervisor":[],"routes":[],"roads":[]}`
+  expect json.decode_strict<Standing>(saved).zones.is_empty()
+}
