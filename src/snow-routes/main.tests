@@ -1,7 +1,7 @@
 // These tests run the real main on a simulated machine.
 import snow_routes { Standing }
 import server/scenarios { CommandResult, run_command }
-import ../helpers { demo_plan, demo_plan_json, minute }
+import ../helpers { demo_plan, demo_plan_json, minute, plowing }
 
 const demo_reports: [u8] = embed "../../demo/storm.jsonl"
 
@@ -177,4 +177,33 @@ test "a standing that was saved as JSON without zones can still be read" {
   saved =
     `{"at":"2027-01-07T00:00:00.000Z","overdue":[],"needing_supervisor":[],"routes":[],"roads":[]}`
   expect json.decode_strict<Standing>(saved).zones.is_empty()
+}
+
+const the_storm = `{"type": "snowfall", "zone": "valley", "from": "2027-01-07T00:00:00Z", "to": "2027-01-07T06:00:00Z", "mm": 60}`
+
+fn run_at(time_of_day: Str, lines: [Text]) -> CommandResult {
+  run_command("plan --at 2027-01-07T{time_of_day}:00Z", input: lines.join("\n"))
+}
+
+test "lines that are dated after the moment shown get one warning" with scenarios {
+  drift = `{"type": "drift", "at": "2028-01-07T05:00:00Z", "road": "Main St"}`
+  main_street = json.encode(Report.pass(plowing(9 * 60, "Main St", ["east", "west"], 0, 4000)))
+  mill_lane = json.encode(Report.pass(plowing(8 * 60, "Mill Ln", ["both"], 0, 900)))
+  with_tool(() => {
+    expect run_at("08:00", [the_storm, drift, main_street, mill_lane]) == CommandResult {
+      exit_code: 0,
+      stdout: run_at("08:00", [the_storm, mill_lane]).stdout,
+      stderr: "snow-routes: warning: 2 lines are dated after the moment shown, and the latest is line 2, dated 2028-01-07T05:00:00.000Z\n",
+    }
+
+    mended = run_at("08:00", [the_storm, drift.replace("2028", "2027"), mill_lane])
+    expect mended.exit_code == 0 and mended.stderr == ""
+  })
+}
+
+test "a snowfall is dated by its end" with scenarios {
+  with_tool(() => {
+    expect run_at("10:00", [the_storm.replace("2027-01-07T06", "2028-01-07T06")]).stderr
+      == "snow-routes: warning: 1 line is dated after the moment shown, and the latest is line 1, dated 2028-01-07T06:00:00.000Z\n"
+  })
 }
