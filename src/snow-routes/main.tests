@@ -1,7 +1,9 @@
 // These tests run the real main on a simulated machine.
+import random
 import snow_routes { Standing }
 import server/scenarios { CommandResult, run_command }
 import ../helpers { demo_plan, demo_plan_json, minute, plowing }
+import /tests/counties { Case, random_case }
 
 const demo_reports: [u8] = embed "../../demo/storm.jsonl"
 
@@ -205,5 +207,50 @@ test "a snowfall is dated by its end" with scenarios {
   with_tool(() => {
     expect run_at("10:00", [the_storm.replace("2027-01-07T06", "2028-01-07T06")]).stderr
       == "snow-routes: warning: 1 line is dated after the moment shown, and the latest is line 1, dated 2028-01-07T06:00:00.000Z\n"
+  })
+}
+
+// Reads a date from a line's text, so that it needn't know the kinds of report.
+fn date_in(line: Str) -> Moment? {
+  rest = try (line.cut_text(`"to":"`).1 else line.cut_text(`"at":"`).1)
+  time.parse(rest.cut('"').0)
+}
+
+fn expected_date_warning(lines: [Text], now: Moment) -> Text {
+  dates = lines.map(line => date_in(line) else now)
+  latest = dates.max() else now
+  if latest <= now { return "" }
+  count = dates.count(date => date > now).with_noun("line is", "lines are")
+  number = 1 + (dates.find(latest) else panic("it's one of them"))
+  "snow-routes: warning: {count} dated after the moment shown, and the latest is line {number}, dated {latest}\n"
+}
+
+test "on any plan, the warnings are exact, and change neither the standing nor the exit status" (
+  seed: u64,
+) with scenarios {
+  var rng = random.new(seed)
+  drawn = random_case(edit rng)
+  reports = drawn.reports + drawn.reports.filter(_ => rng.below(2) == 0)
+  var lines = reports.map(report => json.encode(report)) + List.filled(rng.below(9), "")
+  rng.shuffle(edit lines)
+
+  // The moment is often within a microsecond of some line's date, or of the latest.
+  dates = lines.filter_map(line => date_in(line)) + [drawn.now]
+  near = if rng.below(3) == 0 { dates.max() else drawn.now } else { dates[rng.below(dates.size)] }
+  now = near + (rng.below(3) - 1) * 1us
+
+  standing = Case { ..drawn, now }.standing()
+  (option, output) = if rng.below(2) == 0 {
+    (" --json", json.encode(standing))
+  } else {
+    ("", board.render(standing))
+  }
+
+  scenarios.run(main, autostart: false, files: [("plan", json.encode(drawn.plan).bytes)], () => {
+    expect run_command("plan --at {now}{option}", input: lines.join("\n")) == CommandResult {
+      exit_code: 0,
+      stdout: "{output.trim_end()}\n",
+      stderr: expected_date_warning(lines, now),
+    }
   })
 }
