@@ -28,6 +28,7 @@ None.
     verdict gets worse. So the other rules here speak only of passes that aren't corrected in this way.
 14. A blade-up report takes away nothing but the blade-down passes that it matches, in whatever order
     they arrive, and however often.
+15. A warning changes neither the standing nor the exit status.
 
 ## Other rules
 - Neither salt nor a thaw melts snow in the estimate, since a guessed melting rate could call a road
@@ -77,3 +78,5 @@ None.
 - Any truck's pass counts, whoever has the route. A route can't go to two trucks at the same moment.
 - If any report is refused, the command prints no standing, since one that left out a drift or a
   snowfall could call a road clear when it isn't.
+- The warning of later lines counts every line, including a repeat, a withdrawn inspection, its
+  withdrawal and a snowfall that's still going on. It gives the date in UTC.

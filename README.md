@@ -25,6 +25,14 @@ gives exact times and every stretch of every lane, and leaves out a field that h
 exits with 1 if the plan or a report is refused, naming each bad line, with 2 for a bad option or a
 file that it can't read, and with 101 if it can't write its output.
 
+**Warnings** point to lines that may have been mistyped. They follow the standing, on standard error,
+with or without `--json`, and change neither the standing nor the exit status. If no standing is
+printed, there are none.
+
+- If any lines are dated after the moment shown, one warning gives their count, and the line number
+  and date of the latest (the first such line, in a tie). A snowfall's date is its end. Expect this
+  warning when `--at` looks back.
+
 The board shows whole minutes, but verdicts go by the exact times. So a route that was due at
 09:00:00 and first clear at 09:00:01 is "met late", though both are shown as 09:00.
 

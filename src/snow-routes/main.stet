@@ -3,9 +3,10 @@ import cli
 import io
 import json
 import snow_routes { County, Plan, Report }
-import system
+import system { Stdout }
 import time
 import ./board
+import ./warnings { AcceptedLines }
 
 // Shows the standing of a county's roads, from its plan (JSON) and its reports (a JSON object on
 // each line). Without REPORTS, it reads them from standard input.
@@ -33,12 +34,16 @@ fn read_plan(file: cli.File) -> County {
 
 // Names every bad line, and then fails. A standing that left out a report could call a road clear
 // when it isn't.
-fn read_reports(edit county: County, file: cli.File?) {
-  var line_number = 0, refused = 0
+fn read_reports(edit county: County, file: cli.File?) -> AcceptedLines {
+  var line_number = 0, refused = 0, accepted = AcceptedLines.new()
   io.reader_or_stdin(file?.path()).each_line(line => {
     line_number += 1
     if line.trim().is_empty() { return }
-    county.record(json.decode_strict<Report>(line)) catch e {
+    {
+      report = json.decode_strict<Report>(line)
+      county.record(report)
+      accepted.add(line_number, report)
+    } catch e {
       // Some of json's messages count lines from the start of the one line that it was given.
       reason = "{e}"
       print_problem("line {line_number}: {reason.trim_prefix("line 1: ")}")
@@ -51,14 +56,20 @@ fn read_reports(edit county: County, file: cli.File?) {
       message: "refused {refused.with_noun("report", "reports")}, so there's no standing",
     }
   }
+
+  accepted
 }
 
 fn run(options: Options) {
   var county = read_plan(options.plan)
-  read_reports(edit county, options.reports)
+  accepted = read_reports(edit county, options.reports)
   standing = county.standing(options.at?.moment() else Clock.now())
   output = if options.as_json { json.encode(standing) } else { board.render(standing) }
   Console.print(output.trim_end())
+
+  // Warnings only go with a standing that was printed. `busy` just means that its reader is slow.
+  if Stdout.flush() is :failed(reason) and reason is not :busy { return }
+  if accepted.date_warning(standing.at) is some(warning) { print_problem("warning: {warning}") }
 }
 
 fn main() -> u8 {

@@ -1,6 +1,7 @@
 // These tests run the real main on a simulated machine.
 import random
-import snow_routes { Standing }
+import snow_routes { Drift, Standing }
+import tasks
 import server/scenarios { CommandResult, run_command }
 import ../helpers { demo_plan, demo_plan_json, minute, plowing }
 import /tests/counties { Case, random_case }
@@ -207,6 +208,15 @@ test "a snowfall is dated by its end" with scenarios {
   with_tool(() => {
     expect run_at("10:00", [the_storm.replace("2027-01-07T06", "2028-01-07T06")]).stderr
       == "snow-routes: warning: 1 line is dated after the moment shown, and the latest is line 1, dated 2028-01-07T06:00:00.000Z\n"
+  })
+}
+
+test "without --at, a line is later if it's after the present" with scenarios {
+  with_tool(() => {
+    drift = json.encode(Report.drift(Drift { at: Clock.now() + 1h, road: "Main St" }))
+    expect run_command("plan", input: drift).stderr.contains("warning: 1 line is dated after")
+    _ = tasks.sleep(1h)
+    expect run_command("plan", input: drift).stderr == ""
   })
 }
 
