@@ -220,6 +220,35 @@ test "without --at, a line is later if it's after the present" with scenarios {
   })
 }
 
+const east_bare = `{"type": "inspection", "at": "2027-01-07T07:00:00Z", "road": "Main St", "lanes": ["east"], "from_m": 0, "to_m": 4000, "mm": 0}`
+
+test "a withdrawal that matches no inspection gets a warning" with scenarios {
+  withdrawal = east_bare.replace("inspection", "withdrawal")
+  mistyped = withdrawal.replace("07:00:00", "07:00:01")
+  with_tool(() => {
+    output = run_at("08:00", [the_storm, east_bare, mistyped])
+    expect output.exit_code == 0 and output.stdout.contains("Main St   east   clear      0 mm ")
+    expect output.stderr == "snow-routes: warning: line 3: the withdrawal matches no inspection\n"
+
+    mended = run_at("08:00", [the_storm, withdrawal, east_bare])
+    expect mended.stderr == "" and mended.stdout.contains("Main St   east   snowy      60 mm ")
+  })
+}
+
+test "there are no warnings when a report is refused" with scenarios {
+  withdrawal = east_bare.replace("inspection", "withdrawal")
+  with_tool(() => {
+    expect run_at("00:00", [withdrawal, the_storm.replace("valley", "peak")]) == CommandResult {
+      exit_code: 1,
+      stderr: """
+        snow-routes: line 2: the plan has no zone "peak"
+        snow-routes: refused 1 report, so there's no standing
+
+        """,
+    }
+  })
+}
+
 // Reads a date from a line's text, so that it needn't know the kinds of report.
 fn date_in(line: Str) -> Moment? {
   rest = try (line.cut_text(`"to":"`).1 else line.cut_text(`"at":"`).1)
