@@ -398,6 +398,12 @@ test "a withdrawal takes away no pass or drift from its own time and place" (see
   expect Case { ..case, reports: reports + [withdrawal] }.standing() == case.standing()
 }
 
+pub fn is_same_inspection(a: Inspection, b: Inspection) -> Bool {
+  (a.at, a.road, a.mm) == (b.at, b.road, b.mm)
+    and Set<Text>.of(a.lanes) == Set<Text>.of(b.lanes)
+    and Set<Int>.of([a.from_m, a.to_m]) == Set<Int>.of([b.from_m, b.to_m])
+}
+
 pub fn is_same_pass(a: Pass, b: Pass) -> Bool {
   (a.truck, a.at, a.road, a.from_m, a.to_m) == (b.truck, b.at, b.road, b.from_m, b.to_m)
     and Set<Text>.of(a.lanes) == Set<Text>.of(b.lanes)

@@ -9,7 +9,7 @@ import /src/plan { Class, Road, Route }
 import /src/reports { Inspection, Pass, Snowfall, Temperature }
 import /src/snow { TotalMillimeters }
 import /src/storms { StormStanding, Verdict }
-import ./counties { Case, is_same_pass, random_case }
+import ./counties { Case, is_same_inspection, is_same_pass, random_case }
 
 fn Case.falls_in(self, zone: Str) -> List<Snowfall> {
   @reports.filter_map(each => if each is :snowfall(fall) and fall.zone == zone {
@@ -81,12 +81,7 @@ fn Case.salted_until(self, zone: Str, spread_at: Moment?) -> Moment? {
 fn is_between(meter: Int, a: Int, b: Int) -> Bool { (a <= meter) != (b <= meter) }
 
 fn Case.is_withdrawn(self, found: Inspection) -> Bool {
-  @reports.any(report => {
-    :withdrawal(other) = report else return false
-    (other.at, other.road, other.mm) == (found.at, found.road, found.mm)
-      and Set<Text>.of(other.lanes) == Set<Text>.of(found.lanes)
-      and Set<Int>.of([other.from_m, other.to_m]) == Set<Int>.of([found.from_m, found.to_m])
-  })
+  @reports.any(report => report is :withdrawal(other) and is_same_inspection(other, found))
 }
 
 fn Case.is_corrected(self, pass: Pass) -> Bool {

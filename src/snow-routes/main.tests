@@ -4,7 +4,7 @@ import snow_routes { Drift, Standing }
 import tasks
 import server/scenarios { CommandResult, run_command }
 import ../helpers { demo_plan, demo_plan_json, minute, plowing }
-import /tests/counties { Case, random_case }
+import /tests/counties { Case, is_same_inspection, random_case }
 
 const demo_reports: [u8] = embed "../../demo/storm.jsonl"
 
@@ -264,6 +264,20 @@ fn expected_date_warning(lines: [Text], now: Moment) -> Text {
   "snow-routes: warning: {count} dated after the moment shown, and the latest is line {number}, dated {latest}\n"
 }
 
+fn expected_withdrawal_warnings(lines: [Text], reports: [Report]) -> Text {
+  var expected = ""
+  for i, line in lines {
+    if json.try_decode<Report>(line) is some(:withdrawal(withdrawal))
+        and not reports.any(
+          each => each is :inspection(found) and is_same_inspection(found, withdrawal)
+        ) {
+      expected.add("snow-routes: warning: line {i + 1}: the withdrawal matches no inspection\n")
+    }
+  }
+
+  expected
+}
+
 test "on any plan, the warnings are exact, and change neither the standing nor the exit status" (
   seed: u64,
 ) with scenarios {
@@ -289,7 +303,7 @@ test "on any plan, the warnings are exact, and change neither the standing nor t
     expect run_command("plan --at {now}{option}", input: lines.join("\n")) == CommandResult {
       exit_code: 0,
       stdout: "{output.trim_end()}\n",
-      stderr: expected_date_warning(lines, now),
+      stderr: expected_withdrawal_warnings(lines, reports) + expected_date_warning(lines, now),
     }
   })
 }
