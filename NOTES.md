@@ -44,7 +44,7 @@ None.
   the moment of one, and gets no credit for any time before it.
 - A withdrawal has an inspection's fields, and is refused for the same reasons. It matches an
   inspection with the same moment, road, lanes, stretch and depth, however those are written, and
-  never part of one. One that matches nothing is accepted.
+  never part of one. One that matches nothing is accepted, with a warning for each line that has it.
 - By rule 7, a withdrawal takes away every copy of its inspection, including one that arrives after
   it. So a withdrawal can't be undone by entering the same inspection again.
 - Time with no snowfall report counts as dry. Every zone shows how far its snowfall is reported, even

@@ -29,6 +29,8 @@ file that it can't read, and with 101 if it can't write its output.
 with or without `--json`, and change neither the standing nor the exit status. If no standing is
 printed, there are none.
 
+- Each line whose withdrawal matches no inspection anywhere in the reports is named by its number,
+  whatever moment is shown.
 - If any lines are dated after the moment shown, one warning gives their count, and the line number
   and date of the latest (the first such line, in a tie). A snowfall's date is its end. Expect this
   warning when `--at` looks back.
@@ -104,7 +106,7 @@ a list, and a verdict may get worse. Only inspections can be withdrawn.
   have another offset, the lanes may be reordered or repeated, the stretch may run the other way, and 5
   is 5.00.
 - Part of an inspection can't be withdrawn. Withdraw it all, and enter the part that was right.
-- A withdrawal that matches nothing is accepted and changes nothing, so check the board afterward.
+- A withdrawal that matches nothing is accepted and changes nothing, and the command warns of it.
 - Reports count in any order, so a withdrawal takes away every copy of its inspection, even one that's
   entered later. To undo a withdrawal, remove it from the reports.
 
@@ -137,6 +139,9 @@ pub fn lanes_to_escalate(plan: Plan, reports: [Report], now: Moment) -> List<Tex
   county.standing(now).needing_supervisor.map(each => "{each.road}, {each.lane}")
 }
 ```
+
+`county.unmatched_withdrawals()` returns each withdrawal that matches none of the inspections recorded
+so far, just as it was written, and as often. They aren't part of a standing.
 
 ## What's proved, and what's only tested
 
@@ -175,6 +180,7 @@ they say what an inspection or a pass does, they mean one that isn't withdrawn o
 - A withdrawal is accepted exactly when the same inspection would be. It takes away every inspection
   that it matches, whichever arrived first, and nothing else.
 - A withdrawn inspection leaves every meter, at every moment, as if it had never been entered.
+- `unmatched_withdrawals` has every withdrawal that matches no recorded inspection, and no other.
 
 **Overdue lanes and trucks**
 - The overdue list has every lane that has waited longer than its class's `max_wait_minutes`, and no

@@ -6,7 +6,7 @@ import ./conditions { LaneStanding, RoadStanding, Setting }
 import ./escalation { OverdueLane, has_waited_over, overdue_lanes }
 import ./periods { Timeline, covers }
 import ./plan { Network, Plan, PlanError, Road, Route, is_consistent }
-import ./reports { Refusal, Report, Snowfall, Temperature }
+import ./reports { Inspection, Refusal, Report, Snowfall, Temperature }
 import ./road_log { Assessment, RoadLog }
 import ./roster { Roster }
 import ./salt { Reading, SaltWear }
@@ -100,6 +100,15 @@ pub fn County.record(edit self, report: Report) fails Refusal {
       roster.hand_to(handover.truck, handover.at)
     }
   }
+}
+
+// Returns each withdrawal that matches none of the inspections so far, just as it was recorded.
+pub fn County.unmatched_withdrawals(self) -> List<Inspection> {
+  claim every each: Inspection {
+    result.has(each) == any _, log in @ground.roads { log.has_unmatched(each) }
+  }
+
+  @ground.roads.map((_, log) => log.unmatched_withdrawals()).flat_map(each => each)
 }
 
 pub data RouteStanding { name: Text, truck: Text?, storms: List<StormStanding> }

@@ -31,12 +31,16 @@ pub type RoadLog {
   passes: List<LoggedPass> = [],
   raised: Set<Run> = Set(),  // The runs that any report gave with the blade up.
   inspections: List<Measurement> = [],
-  withdrawn: Set<Measurement> = Set(),  // These are kept, as their inspections may arrive later.
+  // These are kept, as their inspections may arrive later. Each has its withdrawals, as written.
+  withdrawn: Map<Measurement, List<Inspection>> = Map(),
 }
   // Each of the road's lanes has a log, so that none can be left out of its standing.
   claim @lanes.size == @road.lanes.size and every i, lane in @lanes { lane.name == @road.lanes[i] }
   claim every each in @passes { each.run.covers_lane.size == @lanes.size }
   claim every each in @inspections { each.covers_lane.size == @lanes.size }
+  claim every measurement, withdrawals in @withdrawn {
+    every each in withdrawals { measurement_of(@road, each) == measurement }
+  }
 
 pub spec fn RoadLog.is_empty(self) -> Bool {
   @passes.is_empty()
@@ -177,11 +181,19 @@ spec fn RoadLog.has_withdrawn(self, inspection: Inspection) -> Bool {
   measurement_of(@road, inspection) is some(measurement) and @withdrawn.has(measurement)
 }
 
+// Whether a withdrawal was entered in just these words.
+spec fn RoadLog.has_withdrawal(self, inspection: Inspection) -> Bool {
+  any _, withdrawals in @withdrawn { withdrawals.has(inspection) }
+}
+
 pub spec fn RoadLog.has_gained_withdrawal(self, was: RoadLog, inspection: Inspection) -> Bool {
   @road == was.road
     and @lanes == was.lanes
     and @has_the_passes_of(was)
     and @inspections == was.inspections
+    and (every each: Inspection {
+      @has_withdrawal(each) == (was.has_withdrawal(each) or each == inspection)
+    })
     and every each: Measurement {
       @withdrawn.has(each) == (was.withdrawn.has(each) or measurement_of(@road, inspection) == each)
     }
@@ -195,7 +207,19 @@ pub fn RoadLog.withdraw(edit self, inspection: Inspection) {
     identical(self, old self)
   }
 
-  @withdrawn.put(@to_measurement(inspection))
+  measurement = @to_measurement(inspection)
+  @withdrawn.get_or_insert(measurement, []).push(inspection)
+}
+
+pub spec fn RoadLog.has_unmatched(self, withdrawal: Inspection) -> Bool {
+  @has_withdrawal(withdrawal) and not @has_entered(withdrawal)
+}
+
+pub fn RoadLog.unmatched_withdrawals(self) -> List<Inspection> {
+  claim every each: Inspection { result.has(each) == @has_unmatched(each) }
+
+  entered = Set<Measurement>.of(@inspections)
+  @withdrawn.entry_list().filter(each => not entered.has(each.key)).flat_map(each => each.value)
 }
 
 fn RoadLog.to_measurement(self, inspection: Inspection) -> Measurement {

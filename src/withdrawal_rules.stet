@@ -26,6 +26,22 @@ pub proof fn a_withdrawal_finds_its_match(
   claim log.has_withdrawn(found) == (was.has_withdrawn(found) or is_a_match(withdrawal, found))
 }
 
+// A withdrawal is unmatched just until an inspection that it matches is entered, whichever of the
+// two comes first.
+pub proof fn an_inspection_answers_its_withdrawals(
+  was: RoadLog,
+  log: RoadLog,
+  found: Inspection,
+  withdrawal: Inspection,
+) {
+  require was.fits_inspection(found), was.fits_inspection(withdrawal)
+  require log.has_gained_inspection(was, found)
+  claim log.has_entered(withdrawal)
+    == (was.has_entered(withdrawal) or is_a_match(found, withdrawal))
+  claim log.has_unmatched(withdrawal)
+    == (was.has_unmatched(withdrawal) and not is_a_match(found, withdrawal))
+}
+
 // A withdrawal adds nothing to a lane, and takes away no pass or drift.
 pub proof fn a_withdrawal_keeps_passes_and_drifts(
   was: RoadLog,

@@ -1,7 +1,7 @@
 // Tries withdrawals on the demo's plan, in a storm that leaves Main St waiting from 02:00.
 import json
-import snow_routes { Drift, Inspection, Pass, Report, Temperature }
-import /src/helpers { plowing }
+import snow_routes { County, Drift, Inspection, Pass, Report, Temperature }
+import /src/helpers { demo_plan, plowing }
 import /src/snow-routes/board
 import ./inspections { at, east, found, in_a_storm, mill_lane_plowed, names, plowed, state, west }
 
@@ -104,4 +104,29 @@ test "a withdrawal takes away every copy of its inspection, whichever arrives fi
   var reports: List<Report> = [mistake, found(at(3), ["east", "east"], 0, from_m: 4000, to_m: 0)]
   reports.insert(each(0..3), withdrawal_of(mistake))
   expect in_a_storm(reports, at(4)) == in_a_storm([], at(4))
+}
+
+test "a county lists a withdrawal as it was written, until its inspection arrives" {
+  withdrawal = Inspection {
+    at: at(7),
+    road: "Main St",
+    lanes: ["west", "east"],
+    from_m: 4000,
+    to_m: 0,
+    mm: 5,
+  }
+
+  var county = County.new(demo_plan())
+  county.record(:withdrawal(withdrawal))
+  county.record(found(at(7), ["east"], 5))
+  county.record(:inspection(Inspection {
+    ..withdrawal,
+    road: "Ridge Rd",
+    lanes: ["north", "south"],
+  }))
+
+  expect county.unmatched_withdrawals() == [withdrawal]
+
+  county.record(found(at(7), ["east", "west"], 5))
+  expect county.unmatched_withdrawals().is_empty()
 }

@@ -69,7 +69,7 @@ fn run(options: Options) {
 
   // Warnings only go with a standing that was printed. `busy` just means that its reader is slow.
   if Stdout.flush() is :failed(reason) and reason is not :busy { return }
-  if accepted.date_warning(standing.at) is some(warning) { print_problem("warning: {warning}") }
+  for warning in accepted.warnings(county, standing.at) { print_problem("warning: {warning}") }
 }
 
 fn main() -> u8 {
