@@ -101,3 +101,27 @@ test "a late report of snow that began by the due time still prolongs the storm"
   expect town_storms(reports, at(18))
     == [storm(at(0), at(11, 45), at(14, 45), :met, first_clear_at: at(11, 45))]
 }
+
+fn snowing_since(started_at: Moment) -> StormStanding {
+  StormStanding { started_at, verdict: :snowing }
+}
+
+test "a storm that's reported by the hour is snowing on the hour, until it ends" {
+  var reports = List<Report>()
+  for hour in 0..6 { reports.append(snow(at(hour), at(hour + 1), 10)) }
+  if each(false, true) { reports.append(snow(at(6), at(7), 0)) }
+
+  for hour in [0, 1, 3] {
+    expect Case { plan: demo_plan(), reports, now: at(hour) }.standing().routes[0].storms
+      == [snowing_since(at(0))]
+  }
+
+  expect Case { plan: demo_plan(), reports, now: at(6) }.standing().routes[0].storms
+    == [storm(at(0), at(6), at(9), :pending, may_resume: true)]
+}
+
+test "snow is falling from its first moment, whether it continues a storm or begins one" {
+  expect town_storms(snow(at(9), at(9, 30), 5), at(9)) == [snowing_since(at(0))]
+  expect town_storms(snow(at(10), at(11), 5), at(10))
+    == [storm(at(0), at(6), at(9), :missed), snowing_since(at(10))]
+}
