@@ -33,3 +33,23 @@ spec fn stays_on_record(storm: StormStanding, record: [StormStanding]) -> Bool {
       and if storm.verdict is :missed | :met_late { kept.verdict is :missed | :met_late }
   }
 }
+
+// Whether any report has snow falling on one of a route's zones at this moment.
+spec fn Ground.has_snow_falling(self, route: Route, now: Moment) -> Bool {
+  any zone: Text {
+    any fall: Fall {
+      @runs_through(route, zone) and @fell_in(zone, fall) and fall.is_falling(now)
+    }
+  }
+}
+
+// However its snowfall is divided into reports, a route is snowing just while snow is falling in
+// one of its zones.
+pub proof fn is_snowing_while_snow_falls(county: County, now: Moment) {
+  claim if county.standing(now) returns standing {
+    every i, entry in county.ground.network.routes.entry_list() {
+      (any storm in standing.routes[i].storms { storm.verdict is :snowing })
+        == county.ground.has_snow_falling(entry.value, now)
+    }
+  }
+}

@@ -31,6 +31,8 @@ pub fn millimeters_of(depth: Depth) -> TotalMillimeters {
 // Snow that falls at an even rate over a period.
 pub data Fall { from: Moment, to: Moment, amount: Millimeters } where from < to
 
+pub spec fn Fall.is_falling(self, at: Moment) -> Bool { @amount > 0 and @from <= at < @to }
+
 fn Fall.fallen_by(self, at: Moment) -> Depth {
   claim 0 <= result <= depth_of(@amount)
 

@@ -436,3 +436,22 @@ test "a blade-up report takes away just the plowings that it matches, however th
       == Case { ..drawn, reports: truth, now }.standing()
   }
 }
+
+test "a route is snowing just while snow falls in one of its zones, however it's divided" (
+  seed: u64,
+) {
+  var rng = random.new(seed)
+  case = random_case(edit rng)
+  falls =
+    case.reports.filter_map(report => if report is :snowfall(fall) { some(fall) } else { none })
+  edges = falls.flat_map(fall => [fall.from, fall.to]) + [case.now]
+  edge = edges[rng.below(edges.size)]
+  for now in [edge - 1us, edge, edge + 1us] {
+    for route in Case { ..case, now }.standing().routes {
+      zones = case.plan.roads.filter(road => road.route == route.name).map(road => road.zone)
+      is_falling =
+        falls.any(fall => zones.has(fall.zone) and fall.mm > 0 and fall.from <= now < fall.to)
+      expect (route.storms.last()?.verdict == :snowing) == is_falling
+    }
+  }
+}

@@ -232,7 +232,7 @@ fn Case.resumes(self, route: Route, stopped_at: Moment, started_at: Moment) -> B
 fn Case.model_route(self, route: Route) -> RouteStanding {
   roads = @plan.roads.filter(road => road.route == route.name)
   falls =
-    roads.flat_map(road => @falls_in(road.zone)).filter(fall => fall.mm > 0 and fall.from < @now)
+    roads.flat_map(road => @falls_in(road.zone)).filter(fall => fall.mm > 0 and fall.from <= @now)
 
   // A storm starts with snow that resumes no earlier fall, and ends where no later fall resumes it.
   var starts = falls.map(fall => fall.from).sorted(), ends = falls.map(fall => fall.to).sorted()

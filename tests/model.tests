@@ -249,7 +249,9 @@ fn is_same_storm(route: Route, lull: Int) -> Bool {
 fn model_storms(reports: [Report], route: Route, now: Int) -> List<StormStanding> {
   roads = small_plan.roads.filter(road => road.route == route.name)
   var storms = List<(Int, Int)>()
-  for tick in 1..=now {
+
+  // The last of these minutes starts at `now`, so its snow has just begun to fall.
+  for tick in 1..=now + 1 {
     if roads.all(road => snow_in_minute(reports, road.zone, tick) == 0) { continue }
     if storms.last() is some((_, end)) and is_same_storm(route, tick - 1 - end) {
       storms[storms.size - 1].1 = tick
@@ -258,17 +260,12 @@ fn model_storms(reports: [Report], route: Route, now: Int) -> List<StormStanding
     }
   }
 
-  is_snowing = reports.any(report => {
-    :snowfall(fall) = report else return false
-    fall.mm > 0 and fall.from < minute(now) < fall.to and roads.any(road => road.zone == fall.zone)
-  })
-
   meters = roads.flat_map(road => road.lanes.flat_map(lane => {
     List.filled_by(road.length_m, position => history(reports, road, lane, position, now))
   }))
 
   storms.map(((start, end)) => {
-    if end == now and is_snowing {
+    if end > now {
       return StormStanding { started_at: minute(start), verdict: :snowing }
     }
 
