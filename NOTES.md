@@ -29,6 +29,8 @@ None.
 14. A blade-up report takes away nothing but the blade-down passes that it matches, in whatever order
     they arrive, and however often.
 15. A warning changes neither the standing nor the exit status.
+16. A route is "snowing" whenever snow is falling in any of its zones, however the snowfall is divided
+    into reports.
 
 ## Other rules
 - Neither salt nor a thaw melts snow in the estimate, since a guessed melting rate could call a road
@@ -62,6 +64,8 @@ None.
   starting at that moment would be the same storm. One that's still snowing doesn't say so.
 - What counts is when snow fell, and not when its report arrived. A late report of snow that began
   by the due time still prolongs the storm, if the gap allows it, and so can change its verdict.
+- A snowfall of more than 0 mm is falling from the very moment that its period starts, whether it
+  continues a storm or begins one. It has stopped at the moment that its period ends.
 - Snow falls at an even rate over its report's period. A zone's periods can't overlap, apart from an
   exact repeat, since the same snow could be counted twice.
 - A plow doesn't remove salt or a drift from the same moment, so salt spread behind a blade stays.

@@ -192,6 +192,8 @@ they say what an inspection or a pass does, they mean one that isn't withdrawn o
 - A route's storms are made of the snowfalls in its roads' zones. A lull divides two storms exactly
   when it's longer than the plan's gap or the route's target. A storm that has ended "may resume"
   until its lull is longer than that.
+- A route is "snowing" exactly while a snowfall of more than 0 mm is falling in one of its zones, from
+  the moment that its period starts until, but not at, the moment that it ends.
 - After each storm, a route is due by its own target, and is first clear at the first moment when all
   its roads were. Its verdict follows from those two times.
 - Snow that begins after a route's target was due doesn't change that storm's end or due time. Nor does

@@ -11,7 +11,9 @@ import ./road_log { Assessment, RoadLog }
 import ./roster { Roster }
 import ./salt { Reading, SaltWear }
 import ./snow { Accumulation, Fall }
-import ./storms { RouteRecord, StormStanding, find_storms, keeps_its_end, shows_storms }
+import ./storms {
+  RouteRecord, StormStanding, find_storms, keeps_its_end, shows_snow_falling, shows_storms,
+}
 import ./weather { Weather }
 
 pub type County { ground: Ground, rosters: Map<Text, Roster> }

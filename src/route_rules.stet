@@ -51,5 +51,7 @@ pub proof fn is_snowing_while_snow_falls(county: County, now: Moment) {
       (any storm in standing.routes[i].storms { storm.verdict is :snowing })
         == county.ground.has_snow_falling(entry.value, now)
     }
+  } by {
+    every_route_snows_as_shown(county.ground, county.standing(now).routes, now)
   }
 }

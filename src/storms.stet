@@ -42,7 +42,7 @@ spec fn StormStanding.shows(self, storm: Period, gap: Duration, now: Moment) -> 
 // The periods in which snow fell, of those that had started by `now`.
 spec fn snowy_periods(falls: [Fall], now: Moment) -> [Period] {
   falls
-    .filter(fall => fall.amount != 0 and fall.from < now)
+    .filter(fall => fall.amount != 0 and fall.from <= now)
     .map(fall => Period { first: fall.from, last: fall.to })
 }
 
@@ -64,7 +64,7 @@ pub spec fn shows_storms(
 pub fn find_storms(falls: [Fall], gap: Duration, now: Moment) -> List<Period> {
   claim joins(result, snowy_periods(falls, now), gap)
 
-  started = falls.filter(fall => fall.amount > 0 and fall.from < now)
+  started = falls.filter(fall => fall.amount > 0 and fall.from <= now)
   join(started.map(fall => Period { first: fall.from, last: fall.to }), gap)
 }
 

@@ -1,4 +1,5 @@
-// Why snow that begins after a target was due leaves that storm on its route's record.
+// Why snow that begins after a target was due leaves that storm on its route's record, and why a
+// route is snowing just while snow falls.
 part of county
 
 spec fn Ground.has_every_setting(self, now: Moment) -> Bool {
@@ -123,5 +124,33 @@ proof fn later_snow_clears_nothing(
         and ground.setting_for(log.road, later) is some(b) {
       road_log.later_snow_keeps_the_past(log, a, b, at)
     }
+  }
+}
+
+proof fn every_route_snows_as_shown(ground: Ground, routes: [RouteStanding], now: Moment) {
+  require ground.judges_every_route(routes, now)
+  claim every i, entry in ground.network.routes.entry_list() {
+    (any storm in routes[i].storms { storm.verdict is :snowing })
+      == ground.has_snow_falling(entry.value, now)
+  } by {
+    snows_as_shown(ground, entry.value, routes[i].storms, now)
+  }
+}
+
+proof fn snows_as_shown(ground: Ground, route: Route, shown: [StormStanding], now: Moment) {
+  require ground.has_its_storms(route, shown, now)
+  require every storm in shown {
+    ground.has_right_times(route, storm, now) and storm.has_right_verdict(now)
+  }
+
+  claim (any storm in shown { storm.verdict is :snowing }) == ground.has_snow_falling(route, now)
+
+  gap = min(ground.network.storm_gap, route.after_storm_minutes * 1m)
+  prove every falls: List<Fall> {
+    if ground.has_route_falls(route, falls) and shows_storms(shown, falls, gap, now) {
+      (any storm in shown { storm.ended_at is none }) == ground.has_snow_falling(route, now)
+    }
+  } by {
+    shows_snow_falling(shown, falls, gap, now)
   }
 }

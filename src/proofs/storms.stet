@@ -1,4 +1,5 @@
-// Why snow that begins after a long enough lull can't move a storm's end.
+// Why snow that begins after a long enough lull can't move a storm's end, and why a storm goes on
+// just while snow falls.
 part of storms
 
 // Whether snow stops at this moment, and doesn't resume within the gap.
@@ -60,4 +61,10 @@ pub proof fn keeps_its_end(
 
   shows_each_end(before, old_falls, gap, now, end)
   shows_each_end(after, falls, gap, later, end)
+}
+
+pub proof fn shows_snow_falling(shown: [StormStanding], falls: [Fall], gap: Duration, now: Moment) {
+  require shows_storms(shown, falls, gap, now)
+  claim (any storm in shown { storm.ended_at is none })
+    == any fall in falls { fall.is_falling(now) }
 }
