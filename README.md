@@ -200,8 +200,8 @@ they say what an inspection or a pass does, they mean one that isn't withdrawn o
   it ever turn "missed" or "met late" into "met", "pending" or "snowing".
 
 **These are only tested:**
-- All that the command reads and prints, including that a time with another offset is the same moment,
-  and that 5 is 5.00.
+- All that the command reads and prints, including its warnings, that a time with another offset is the
+  same moment, and that 5 is 5.00.
 - When salt wears away. Some steps are proved, but not the whole way from a zone's temperatures to
   that time.
 - Where a lane is cut into stretches. The proofs say what's on each meter. Tests check that the cuts
@@ -216,10 +216,11 @@ they say what an inspection or a pass does, they mean one that isn't withdrawn o
 | tests/exact_model.tests | Compares every field of a standing with a model, on random plans, at odd times and rates, and a microsecond either side of a change. It rounds snow and salt as the library does. |
 | tests/model.tests | Compares one plan with a model that steps through each minute on each meter, and needs no rounding |
 | tests/counties.tests | Draws the random plans, and tries late, repeated and later reports on them, snow after a target was due, and one more inspection, withdrawal or corrected pass |
-| tests/resuming_snow.tests | Tries snow that resumes before, at and after a due time, on the demo's plan |
+| tests/resuming_snow.tests | Tries snow that resumes before, at and after a due time, or is reported by the hour, on the demo's plan |
 | tests/inspections.tests | Tries inspections that raise and lower the estimate, or tie with other reports, on the demo's plan |
 | tests/withdrawals.tests | Tries withdrawals that match, nearly match or arrive first, on the demo's plan |
 | tests/corrected_passes.tests | Tries blade-up reports that match, nearly match or arrive first, on the demo's plan |
 | tests/extremes.tests | Looks for a panic at the largest times, depths and distances |
+| src/snow-routes/main.tests | Runs the command on examples and on the random plans, and checks its warnings, output and exit status |
 | test/add.sh | Adds the library to a new project, and runs a program that uses it |
-| test/season.py | Runs a winter of 2,000 roads and about 650,000 reports through the built program, which takes it about a second |
+| test/season.py | Runs a winter of 2,000 roads and about 725,000 reports through the built program, which takes it about a second |

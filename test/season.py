@@ -1,7 +1,7 @@
 #!/usr/bin/env python3
 """Runs a large county's whole winter through the built program, with the reports shuffled.
 
-That's 2,000 roads on 100 routes, 20 storms and about 650,000 reports.
+That's 2,000 roads on 100 routes, 20 storms and about 725,000 reports.
 """
 import json
 import os
@@ -22,7 +22,7 @@ def reports_for_storm(start):
     """It snows 5 mm an hour for 12 hours, and every road is plowed at hours 5, 10 and 15.
 
     Each is found to hold deep snow at hour 30, and to be bare at hour 40. It's also entered as bare
-    at hour 13, which is withdrawn.
+    at hour 13, which is withdrawn, and as plowed at hour 14, which is corrected.
     """
     for zone in range(ZONES):
         for at in range(start, start + 12):
@@ -39,6 +39,11 @@ def reports_for_storm(start):
         for road in range(ROADS):
             yield {"type": kind, "at": at, "road": f"r{road}", "lanes": ["a", "b"],
                    "from_m": 500, "to_m": 3500, "mm": mm}
+    at = hour(start + 14)
+    for blade in ("down", "up"):
+        for road in range(ROADS):
+            yield {"type": "pass", "at": at, "truck": "T2", "road": f"r{road}", "lanes": ["a", "b"],
+                   "from_m": 0, "to_m": 4000, "blade": blade}
 
 
 plan = {
@@ -53,14 +58,27 @@ plan = {
 
 lines = [json.dumps(report) for storm in range(STORMS) for report in reports_for_storm(storm * WEEK)]
 lines.append(json.dumps({"type": "drift", "at": hour(STORMS * WEEK), "road": "r7", "lanes": ["b"]}))
+mistyped = json.dumps({"type": "withdrawal", "at": hour(99 * WEEK), "road": "r7", "lanes": ["a"],
+                       "from_m": 0, "to_m": 1, "mm": 0})
+lines += [mistyped] * 2000
 random.Random(1).shuffle(lines)
 
 with tempfile.NamedTemporaryFile("w") as plan_file:
     json.dump(plan, plan_file)
     plan_file.flush()
     command = [os.environ["PROGRAM"], plan_file.name, "--json", "--at", hour(STORMS * WEEK + 3)]
-    standing = json.loads(subprocess.check_output(command, input="\n".join(lines), text=True))
+    run = subprocess.run(command, input="\n".join(lines), text=True, capture_output=True, check=True)
 
+numbers = [i + 1 for i, line in enumerate(lines) if line == mistyped]
+assert run.stderr.splitlines() == [
+    *(f"snow-routes: warning: line {n}: the withdrawal matches no inspection" for n in numbers),
+    "snow-routes: warning: 2,000 lines are dated after the moment shown, "
+    f"and the latest is line {numbers[0]}, dated {hour(99 * WEEK)}",
+]
+
+standing = json.loads(run.stdout)
+last_snow = hour((STORMS - 1) * WEEK + 12)
+assert standing["zones"] == [{"name": zone, "reported_until": last_snow} for zone in plan["zones"]]
 assert [(lane["road"], lane["lane"]) for lane in standing["overdue"]] == [("r7", "b")]
 assert standing["needing_supervisor"] == standing["overdue"]
 assert {lane["inspected_m"] for road in standing["roads"] for lane in road["lanes"]} == {3000}
