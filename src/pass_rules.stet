@@ -76,8 +76,6 @@ pub proof fn a_raised_blade_keeps_other_passes(
   claim every event: Event {
     if tells_of(other, log.lanes[lane].name, event) { log.events_on(lane).has(event) }
   }
-
-  a_raised_blade_finds_its_match(was, log, pass, other)
 }
 
 // Whether two logs have had the same reports, apart from those of one pass with its blade down.
@@ -146,7 +144,6 @@ pub proof fn a_raised_blade_clears_nothing(
       was_waiting(setting, log.events_on(i), length, at)
     }
   } by {
-    a_pass_is_noted(was, log, pass, i)
     a_pass_keeps_to_its_moment(was, log, pass, i)
     less_plowing_ends_no_wait(was.events_on(i), log.events_on(i), length, setting, at)
   }
