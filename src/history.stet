@@ -304,8 +304,13 @@ pub proof fn one_more_event(done: [Event], next: Event, class: Class, meter: Int
   require every event in done { may_precede(event, next) }
 
   spec was = surface_from(done, class, meter, at)
-  claim surface_from(done + [next], class, meter, at)
-    == if next.span.has(meter) and next.at <= at { was.after(next, class.plow_at_mm) } else { was }
+  spec expected = if next.span.has(meter) and next.at <= at {
+    was.after(next, class.plow_at_mm)
+  } else {
+    was
+  }
+
+  claim surface_from(done + [next], class, meter, at) == expected
 
   all = done + [next]
   prove last_time(all, :plow, meter, at)
@@ -317,6 +322,14 @@ pub proof fn one_more_event(done: [Event], next: Event, class: Class, meter: Int
   plowed_at = last_time(all, :plow, meter, at)
   cleared_at = unless_plowed(last_shallow(all, class, meter, at), plowed_at)?.at else plowed_at
   one_more_cause(done, next, class, cleared_at, meter, at)
+
+  // Taking a few fields at a time keeps the search short.
+  surface = surface_from(all, class, meter, at)
+  prove surface.plowed_at == expected.plowed_at and surface.salted_at == expected.salted_at
+  prove surface.last_finding == expected.last_finding
+  prove surface.last_shallow == expected.last_shallow
+  prove surface.drifted_at == expected.drifted_at
+  prove surface.found_deep_at == expected.found_deep_at
 }
 
 // A finding counts unless a deeper one from its moment came first.
