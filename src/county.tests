@@ -1,6 +1,7 @@
 import ./conditions { LaneStanding }
 import ./helpers { demo_plan, minute, plowing }
 import ./reports { Drift, Handover, Pass, Snowfall, Temperature }
+import ./storms { Verdict }
 import ./units { Celsius, Millimeters }
 
 fn snowing(zone: Str, from: Int, to: Int, mm: Millimeters) -> Report {
@@ -80,6 +81,16 @@ test "of two readings for one moment, the colder counts" {
   expect county.main_east(0).stretches[0].salted_until == minute(120)
 }
 
+test "a temperature holds until the next, however old it is" {
+  salting = Report.pass(Pass { ..plowing(420, "Main St", ["east", "west"], 0, 4000), salt: true })
+  on_november_1 = reading(-67 * 24 * 60, "valley", 5)
+  mild = county_after([on_november_1, salting]).standing(minute(630))
+  expect mild.roads[0].lanes.map(lane => lane.salted_m) == [4000, 4000]
+
+  unknown = county_after([salting]).standing(minute(630))
+  expect unknown.roads[0].lanes.map(lane => lane.salted_m) == [0, 0]
+}
+
 fn names(lanes: [OverdueLane]) -> List<Text> { lanes.map(each => "{each.road} {each.lane}") }
 
 test "a lane is overdue, and then needs a supervisor, only once each time has been exceeded" {
@@ -151,6 +162,19 @@ test "a route's roads have to be clear at the same moment" {
   ])
   storm = county.standing(minute(300)).routes[0].storms[0]
   expect storm.verdict == :met_late and storm.first_clear_at == minute(241)
+}
+
+test "a plan that moves a road to another route changes a past verdict" {
+  (route, first_clear_at, verdict) =
+    each(("town", minute(720), Verdict.met_late), ("hills", minute(420), Verdict.met))
+  var plan = demo_plan()
+  plan.roads[0].route = route
+  var county = County.new(plan)
+  county.record(snowing("valley", 0, 360, 60))
+  county.record(:pass(plowing(420, "Mill Ln", ["both"], 0, 900)))
+  county.record(:pass(plowing(720, "Main St", ["east", "west"], 0, 4000)))
+  storm = county.standing(minute(780)).routes[0].storms[0]
+  expect storm.first_clear_at == first_clear_at and storm.verdict == verdict
 }
 
 test "with no storm gap, snow after the shortest lull doesn't undo a target that was met" {

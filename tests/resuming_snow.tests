@@ -125,3 +125,20 @@ test "snow is falling from its first moment, whether it continues a storm or beg
   expect town_storms(snow(at(10), at(11), 5), at(10))
     == [storm(at(0), at(6), at(9), :missed), snowing_since(at(10))]
 }
+
+test "flurries can put off a target again and again" {
+  flurries = [9, 12, 15, 18].flat_map(hour => snow(at(hour), at(hour, 1), 0.01))
+  expect town_storms(flurries + town_plowed(21), at(22))
+    == [storm(at(0), at(18, 1), at(21, 1), :met, first_clear_at: at(21))]
+  expect town_storms(town_plowed(21), at(22))
+    == [storm(at(0), at(6), at(9), :met_late, first_clear_at: at(21))]
+}
+
+test "a dusting in one of a route's zones puts off the target for its roads in another" {
+  var plan = demo_plan()
+  plan.roads[2].route = "town"
+  shown = standing(snow(at(0), at(20), 1, "ridge") + town_plowed(21), at(22), plan)
+  expect shown.routes[0].storms
+    == [storm(at(0), at(20), at(23), :met, first_clear_at: at(21), may_resume: true)]
+  expect board.render(shown).contains("2027-01-07 21:00  met (unless snow resumes)\n")
+}

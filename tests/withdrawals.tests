@@ -130,3 +130,18 @@ test "a county lists a withdrawal as it was written, until its inspection arrive
   county.record(found(at(7), ["east", "west"], 5))
   expect county.unmatched_withdrawals().is_empty()
 }
+
+test "an unmatched withdrawal is listed as often as it came, and one inspection answers them all" {
+  forward = Inspection { at: at(7), road: "Main St", lanes: ["east"], from_m: 0, to_m: 4000, mm: 5 }
+  withdrawals: List<Inspection> = [
+    forward,
+    Inspection { ..forward, from_m: 4000, to_m: 0 },
+    forward,
+  ]
+  var county = County.new(demo_plan())
+  for withdrawal in withdrawals { county.record(:withdrawal(withdrawal)) }
+  expect county.unmatched_withdrawals() == withdrawals
+
+  county.record(:inspection(forward))
+  expect county.unmatched_withdrawals().is_empty()
+}

@@ -72,6 +72,31 @@ test "one bad report among good ones is enough to hold the standing back" with s
   })
 }
 
+test "a place is refused for its length, then for being empty, then for its first unknown lane"
+    with scenarios {
+  lines = [
+    `{"type": "pass", "at": "2027-01-07T07:00:00Z", "truck": "T1", "road": "Main St", "lanes": ["north"], "from_m": 0, "to_m": 4001, "blade": "down"}`,
+    `{"type": "drift", "at": "2027-01-07T07:00:00Z", "road": "Main St", "lanes": ["north"], "from_m": 5, "to_m": 5}`,
+    `{"type": "inspection", "at": "2027-01-07T07:00:00Z", "road": "Main St", "lanes": ["north"], "from_m": 4001, "to_m": 4001, "mm": 5}`,
+    `{"type": "withdrawal", "at": "2027-01-07T07:00:00Z", "road": "Main St", "lanes": ["east", "up", "north"], "from_m": 0, "to_m": 4000, "mm": 5}`,
+    `{"type": "drift", "at": "2027-01-07T07:00:00Z", "road": "Main St", "lanes": ["east", "north"], "from_m": 0, "to_m": 4000}`,
+  ]
+  with_tool(() => {
+    expect run_command("plan", input: lines.join("\n")) == CommandResult {
+      exit_code: 1,
+      stderr: """
+        snow-routes: line 1: the road is only 4000 m long
+        snow-routes: line 2: the stretch starts where it ends
+        snow-routes: line 3: the road is only 4000 m long
+        snow-routes: line 4: the road has no lane "up"
+        snow-routes: line 5: the road has no lane "north"
+        snow-routes: refused 5 reports, so there's no standing
+
+        """,
+    }
+  })
+}
+
 test "a bad plan exits with 1, and a missing file or a bad option with 2" with scenarios {
   with_tool(() => {
     expect run_command("bad-plan storm") == CommandResult {
@@ -211,6 +236,17 @@ test "a snowfall is dated by its end" with scenarios {
   })
 }
 
+test "a gap between two snowfall reports is neither shown nor warned of" with scenarios {
+  lines: List<Text> = [
+    `{"type": "snowfall", "zone": "valley", "from": "2027-01-07T00:00:00Z", "to": "2027-01-07T01:00:00Z", "mm": 10}`,
+    `{"type": "snowfall", "zone": "valley", "from": "2027-01-07T09:00:00Z", "to": "2027-01-07T10:00:00Z", "mm": 0}`,
+  ]
+  with_tool(() => {
+    output = run_at("10:00", lines)
+    expect output.stdout.contains("valley  2027-01-07 10:00  0h 00m\n") and output.stderr == ""
+  })
+}
+
 test "without --at, a line is later if it's after the present" with scenarios {
   with_tool(() => {
     drift = json.encode(Report.drift(Drift { at: Clock.now() + 1h, road: "Main St" }))
@@ -232,6 +268,25 @@ test "a withdrawal that matches no inspection gets a warning" with scenarios {
 
     mended = run_at("08:00", [the_storm, withdrawal, east_bare])
     expect mended.stderr == "" and mended.stdout.contains("Main St   east   snowy      60 mm ")
+  })
+}
+
+test "a mistyped blade-up correction is another pass, and gets no warning" with scenarios {
+  drift = Drift { at: minute(6 * 60), road: "Main St", lanes: ["east"], from_m: 100, to_m: 200 }
+  pass = json.encode(Report.pass(plowing(7 * 60, "Main St", ["east", "west"], 0, 4000)))
+  lines: List<Text> = [json.encode(Report.drift(drift)), pass]
+  correction = pass.replace(`"blade":"down"`, `"blade":"up"`)
+  with_tool(() => {
+    corrected = run_at("08:30", lines + [correction]).stdout
+    expect corrected.contains("Main St   east   drifted    0 mm  -       -          100-200 m\n")
+    expect corrected.contains("""
+      Needing a supervisor:
+      road     lane  route  truck  waited  overdue by
+      Main St  east  town   -      2h 30m  1h 30m
+      """)
+
+    mistyped = run_at("08:30", lines + [correction.replace(`"truck":"T1"`, `"truck":"t1"`)])
+    expect mistyped.stdout.contains("3 of 3 roads clear") and mistyped.stderr == ""
   })
 }
 
