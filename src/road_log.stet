@@ -1,5 +1,5 @@
 // Keeps one road's passes, drifts, inspections and withdrawals, and replays those that count.
-part road_rules, pass_rules, inspection_rules, withdrawal_rules
+part road_rules, pass_rules, inspection_rules, withdrawal_rules, proofs/road_log
 
 import ./conditions { NamedLane, RoadStanding, Setting, needs_pass }
 import ./history { surface_from }

@@ -37,32 +37,54 @@ proof fn a_drift_stays_until_removed(
     and since <= at
 }
 
-// No pass, drift or inspection changes whether a road was clear before it.
-pub proof fn the_past_is_kept(
+// No pass changes whether a road was clear before it.
+pub proof fn a_pass_keeps_the_past(
   was: RoadLog,
   log: RoadLog,
-  lane_names: [Name],
-  events: [Event],
   pass: Pass,
+  setting: Setting,
+  at: Moment,
+) {
+  require log.has_gained_pass(was, pass), at < pass.at
+  claim log.was_clear(setting, at) == was.was_clear(setting, at)
+
+  prove every i in 0..log.lanes.size { agree_until(log.events_on(i), was.events_on(i), at) } by {
+    a_pass_keeps_to_its_moment(was, log, pass, i)
+  }
+
+  same_events_same_past(log, was, setting, at)
+}
+
+// Nor does a drift.
+pub proof fn a_drift_keeps_the_past(
+  was: RoadLog,
+  log: RoadLog,
+  drift: Drift,
+  setting: Setting,
+  at: Moment,
+) {
+  require log.has_gained_drift(was, drift), at < drift.at
+  claim log.was_clear(setting, at) == was.was_clear(setting, at)
+
+  same_events_same_past(log, was, setting, at)
+}
+
+// Nor does an inspection.
+pub proof fn an_inspection_keeps_the_past(
+  was: RoadLog,
+  log: RoadLog,
   found: Inspection,
   setting: Setting,
   at: Moment,
 ) {
-  require (log.has_gained(was, lane_names, events) and every event in events { at < event.at })
-    or (log.has_gained_pass(was, pass) and at < pass.at)
-    or (log.has_gained_inspection(was, found) and at < found.at)
+  require log.has_gained_inspection(was, found), at < found.at
   claim log.was_clear(setting, at) == was.was_clear(setting, at)
 
-  prove every i in 0..log.lanes.size {
-    every meter in 0..log.road.length_m {
-      surface_from(log.events_on(i), setting.class, meter, at)
-        == surface_from(was.events_on(i), setting.class, meter, at)
-    }
-  } by {
-    if log.has_gained_pass(was, pass) { a_pass_keeps_to_its_moment(was, log, pass, i) }
-    if log.has_gained_inspection(was, found) { an_inspection_is_noted(was, log, found, i) }
-    history.same_events_same_surface(log.events_on(i), was.events_on(i), setting.class, meter, at)
+  prove every i in 0..log.lanes.size { agree_until(log.events_on(i), was.events_on(i), at) } by {
+    an_inspection_is_noted(was, log, found, i)
   }
+
+  same_events_same_past(log, was, setting, at)
 }
 
 // Nor does any snow that begins afterward.

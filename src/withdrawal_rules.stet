@@ -75,7 +75,7 @@ pub proof fn a_withdrawal_keeps_other_inspections(
 }
 
 // Whether two logs have had the same reports, apart from one inspection and its withdrawal.
-spec fn RoadLog.differs_only_by(self, other: RoadLog, inspection: Inspection) -> Bool {
+spec fn RoadLog.differs_only_by_inspection(self, other: RoadLog, inspection: Inspection) -> Bool {
   @road == other.road
     and @lanes == other.lanes
     and @has_the_passes_of(other)
@@ -96,7 +96,7 @@ pub proof fn a_withdrawn_inspection_leaves_no_trace(
   setting: Setting,
   at: Moment,
 ) {
-  require log.differs_only_by(without, mistake)
+  require log.differs_only_by_inspection(without, mistake)
   require log.has_withdrawn(mistake), not without.has_entered(mistake)
 
   claim every i in 0..log.lanes.size {
