@@ -18,15 +18,22 @@ pub proof fn the_depth_shown_decides(events: [Event], setting: Setting, meter: I
   if surface.last_finding is some(found) { snow.none_before_a_pass(setting.snow, at, found.at) }
 }
 
+// Whether an event has this inspection's moment, stretch and depth.
+spec fn is_finding_of(found: Inspection, event: Event) -> Bool {
+  event.at == found.at
+    and event.span.from_m == min(found.from_m, found.to_m)
+    and event.span.to_m == max(found.from_m, found.to_m)
+    and event.action == :inspect(found.mm)
+}
+
 // An inspection adds its finding to just its own lanes, unless it has been withdrawn.
 pub proof fn an_inspection_is_noted(was: RoadLog, log: RoadLog, found: Inspection, lane: Int) {
-  require log.has_gained_inspection(was, found), 0 <= lane < log.lanes.size
+  require log.has_gained_inspection(was, found), 0 <= lane < log.road.lanes.size
 
-  spec counts = found.lanes.has(was.lanes[lane].name) and not was.has_withdrawn(found)
-  spec finding = event_between(found.at, :inspect(found.mm), found.from_m, found.to_m)
+  spec counts = found.lanes.has(was.road.lanes[lane]) and not was.has_withdrawn(found)
   claim every event: Event {
     log.events_on(lane).has(event)
-      == (was.events_on(lane).has(event) or (counts and finding.has(event)))
+      == (was.events_on(lane).has(event) or (counts and is_finding_of(found, event)))
   }
 }
 
@@ -41,12 +48,12 @@ pub proof fn an_inspection_keeps_to_itself(
   meter: Int,
   at: Moment,
 ) {
-  require log.has_gained_inspection(was, found), 0 <= lane < log.lanes.size
+  require log.has_gained_inspection(was, found), 0 <= lane < log.road.lanes.size
 
   spec before = surface_from(was.events_on(lane), class, meter, at)
   spec after = surface_from(log.events_on(lane), class, meter, at)
   spec is_covered =
-    found.lanes.has(was.lanes[lane].name) and (found.from_m <= meter) != (found.to_m <= meter)
+    found.lanes.has(was.road.lanes[lane]) and (found.from_m <= meter) != (found.to_m <= meter)
   claim if not is_covered or at < found.at { after == before } by {
     history.same_but_for_salt(log.events_on(lane), was.events_on(lane), class, meter, at)
   }
@@ -67,7 +74,7 @@ pub proof fn a_deep_finding_puts_off_no_wait(
   meter: Int,
   since: Moment,
 ) {
-  require log.has_gained_inspection(was, found), 0 <= lane < log.lanes.size
+  require log.has_gained_inspection(was, found), 0 <= lane < log.road.lanes.size
   require found.mm >= setting.class.plow_at_mm
 
   spec before = surface_from(was.events_on(lane), setting.class, meter, setting.now)

@@ -38,11 +38,11 @@ pub proof fn a_raised_blade_finds_its_match(was: RoadLog, log: RoadLog, pass: Pa
 // A pass adds just what it reports to its own lanes, or nothing if it has been corrected. Only one
 // with its blade up takes anything away.
 pub proof fn a_pass_is_noted(was: RoadLog, log: RoadLog, pass: Pass, lane: Int) {
-  require log.has_gained_pass(was, pass), 0 <= lane < log.lanes.size
+  require log.has_gained_pass(was, pass), 0 <= lane < log.road.lanes.size
 
   spec counts = pass.blade is :up or not was.has_raised(pass)
   claim every event: Event {
-    is_added = counts and tells_of(pass, was.lanes[lane].name, event)
+    is_added = counts and tells_of(pass, was.road.lanes[lane], event)
     if log.events_on(lane).has(event) {
       was.events_on(lane).has(event) or is_added
     } else {
@@ -71,24 +71,19 @@ pub proof fn a_raised_blade_keeps_other_passes(
   lane: Int,
 ) {
   require was.fits_pass(pass), log.has_gained_pass(was, pass)
-  require was.fits_pass(other), was.has_logged(other), 0 <= lane < log.lanes.size
+  require was.fits_pass(other), was.has_logged(other), 0 <= lane < log.road.lanes.size
   require other.blade is :up or not (was.has_raised(other) or is_same_pass(pass, other))
   claim every event: Event {
-    if tells_of(other, log.lanes[lane].name, event) { log.events_on(lane).has(event) }
+    if tells_of(other, log.road.lanes[lane], event) { log.events_on(lane).has(event) }
   }
 }
 
 // Whether two logs have had the same reports, apart from those of one pass with its blade down.
 spec fn RoadLog.differs_only_by_plowing(self, other: RoadLog, pass: Pass) -> Bool {
-  @road == other.road
-    and @lanes == other.lanes
-    and @raised == other.raised
-    and @inspections == other.inspections
-    and @withdrawn == other.withdrawn
-    and every each: LoggedPass {
-      (each.blade is :down and run_of(@road, pass) == each.run)
-        or @passes.has(each) == other.passes.has(each)
-    }
+  @road == other.road and self == RoadLog { ..other, passes: @passes } and every each: LoggedPass {
+    (each.blade is :down and run_of(@road, pass) == each.run)
+      or @passes.has(each) == other.passes.has(each)
+  }
 }
 
 // However often it was entered, before its correction or after, and with salt or without, a
@@ -102,7 +97,7 @@ pub proof fn a_corrected_pass_leaves_no_trace(
 ) {
   require log.differs_only_by_plowing(without, mistake), log.has_raised(mistake)
 
-  claim every i in 0..log.lanes.size {
+  claim every i in 0..log.road.lanes.size {
     every meter in 0..log.road.length_m {
       surface_from(log.events_on(i), setting.class, meter, at)
         == surface_from(without.events_on(i), setting.class, meter, at)
@@ -139,7 +134,7 @@ pub proof fn a_raised_blade_clears_nothing(
   claim if was.was_clear(setting, at) and not corrects { log.was_clear(setting, at) }
 
   length = log.road.length_m
-  prove every i in 0..log.lanes.size {
+  prove every i in 0..log.road.lanes.size {
     if was_waiting(setting, was.events_on(i), length, at) {
       was_waiting(setting, log.events_on(i), length, at)
     }
@@ -148,7 +143,7 @@ pub proof fn a_raised_blade_clears_nothing(
     less_plowing_ends_no_wait(was.events_on(i), log.events_on(i), length, setting, at)
   }
 
-  prove every i in 0..log.lanes.size {
+  prove every i in 0..log.road.lanes.size {
     if not corrects and was_waiting(setting, log.events_on(i), length, at) {
       was_waiting(setting, was.events_on(i), length, at)
     }

@@ -85,3 +85,16 @@ test "two passes at one moment leave the same stretches, whichever is reported f
   for to_m in [4000, 2000] { b.add_pass(plowing(20, "Main St", ["east"], 0, to_m)) }
   expect a.assess_without_snow(30) == b.assess_without_snow(30)
 }
+
+test "a report keeps to its own lanes, and is matched by them, however many the road has" {
+  lanes: List<Name> = List.filled_by(each(3, 8, 9, 70), i => "lane {i}")
+  (first, last) = (lanes[0], lanes[lanes.size - 1])
+  var log = RoadLog.new(Road { ..demo_plan().roads[0], lanes })
+  log.add_drift(Drift { at: minute(10), road: "Main St", lanes: [last, first] })
+  log.add_pass(plowing(20, "Main St", [first, last], 0, 4000))
+  log.add_pass(Pass { ..plowing(20, "Main St", [first], 0, 4000), blade: :up })
+  expect log.drifts_at(20).is_empty()
+
+  log.add_pass(Pass { ..plowing(20, "Main St", [last, first, last], 0, 4000), blade: :up })
+  expect log.drifts_at(20) == ["{first} 0-4000", "{last} 0-4000"]
+}

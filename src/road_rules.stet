@@ -8,9 +8,8 @@ pub proof fn a_drift_reopens_a_road(was: RoadLog, log: RoadLog, drift: Drift, se
   claim not log.was_clear(setting, drift.at)
 
   names = drift.lanes else was.road.lanes
-  event = event_between(drift.at, :drift, drift.from_m, drift.to_m else was.road.length_m)[0]
-  if was.road.lanes.find(names[0]) is some(i) {
-    a_drift_stays_until_removed(log, i, event, event.span.from_m, setting, drift.at)
+  if logged_drift_of(was.road, drift) is some(logged) and was.road.lanes.find(names[0]) is some(i) {
+    a_drift_stays_until_removed(log, i, logged.event(), logged.place.span.from_m, setting, drift.at)
   }
 }
 
@@ -48,7 +47,9 @@ pub proof fn a_pass_keeps_the_past(
   require log.has_gained_pass(was, pass), at < pass.at
   claim log.was_clear(setting, at) == was.was_clear(setting, at)
 
-  prove every i in 0..log.lanes.size { agree_until(log.events_on(i), was.events_on(i), at) } by {
+  prove every i in 0..log.road.lanes.size {
+    agree_until(log.events_on(i), was.events_on(i), at)
+  } by {
     a_pass_keeps_to_its_moment(was, log, pass, i)
   }
 
@@ -80,7 +81,9 @@ pub proof fn an_inspection_keeps_the_past(
   require log.has_gained_inspection(was, found), at < found.at
   claim log.was_clear(setting, at) == was.was_clear(setting, at)
 
-  prove every i in 0..log.lanes.size { agree_until(log.events_on(i), was.events_on(i), at) } by {
+  prove every i in 0..log.road.lanes.size {
+    agree_until(log.events_on(i), was.events_on(i), at)
+  } by {
     an_inspection_is_noted(was, log, found, i)
   }
 
@@ -96,7 +99,7 @@ pub proof fn later_snow_keeps_the_past(log: RoadLog, a: Setting, b: Setting, at:
 
   claim log.was_clear(a, at) == log.was_clear(b, at)
 
-  prove every i in 0..log.lanes.size {
+  prove every i in 0..log.road.lanes.size {
     every meter in 0..log.road.length_m {
       surface = surface_from(log.events_on(i), a.class, meter, at)
       needs_pass(a, surface, at) == needs_pass(b, surface, at)

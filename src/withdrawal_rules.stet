@@ -68,17 +68,16 @@ pub proof fn a_withdrawal_keeps_other_inspections(
   require was.fits_inspection(withdrawal), log.has_gained_withdrawal(was, withdrawal)
   require was.fits_inspection(other), was.has_entered(other), not was.has_withdrawn(other)
   require not is_a_match(withdrawal, other)
-  require 0 <= lane < log.lanes.size, other.lanes.has(log.lanes[lane].name)
-  claim every event in event_between(other.at, :inspect(other.mm), other.from_m, other.to_m) {
-    log.events_on(lane).has(event)
+  require 0 <= lane < log.road.lanes.size, other.lanes.has(log.road.lanes[lane])
+  claim every event: Event {
+    if is_finding_of(other, event) { log.events_on(lane).has(event) }
   }
 }
 
 // Whether two logs have had the same reports, apart from one inspection and its withdrawal.
 spec fn RoadLog.differs_only_by_inspection(self, other: RoadLog, inspection: Inspection) -> Bool {
   @road == other.road
-    and @lanes == other.lanes
-    and @has_the_passes_of(other)
+    and self == RoadLog { ..other, inspections: @inspections, withdrawn: @withdrawn }
     and every each: Measurement {
       if measurement_of(@road, inspection) != each {
         @inspections.has(each) == other.inspections.has(each)
@@ -99,7 +98,7 @@ pub proof fn a_withdrawn_inspection_leaves_no_trace(
   require log.differs_only_by_inspection(without, mistake)
   require log.has_withdrawn(mistake), not without.has_entered(mistake)
 
-  claim every i in 0..log.lanes.size {
+  claim every i in 0..log.road.lanes.size {
     every meter in 0..log.road.length_m {
       surface_from(log.events_on(i), setting.class, meter, at)
         == surface_from(without.events_on(i), setting.class, meter, at)

@@ -8,10 +8,10 @@ spec fn agree_until(a: [Event], b: [Event], at: Moment) -> Bool {
 
 proof fn same_events_same_past(a: RoadLog, b: RoadLog, setting: Setting, at: Moment) {
   require a.road == b.road
-  require every i in 0..a.lanes.size { agree_until(a.events_on(i), b.events_on(i), at) }
+  require every i in 0..a.road.lanes.size { agree_until(a.events_on(i), b.events_on(i), at) }
   claim a.was_clear(setting, at) == b.was_clear(setting, at)
 
-  prove every i in 0..a.lanes.size {
+  prove every i in 0..a.road.lanes.size {
     every meter in 0..a.road.length_m {
       surface_from(a.events_on(i), setting.class, meter, at)
         == surface_from(b.events_on(i), setting.class, meter, at)
