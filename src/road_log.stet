@@ -1,14 +1,16 @@
-// Keeps one road's passes, drifts, inspections and withdrawals, and replays those that count.
+// Records one road's passes, drifts, inspections and withdrawals. Each is put in a form that
+// doesn't depend on how it was written, so that those which match are equal.
+part road_matching, road_assessment
 part road_rules, pass_rules, inspection_rules, withdrawal_rules, proofs/road_log
 
 import ./conditions { NamedLane, RoadStanding, Setting, needs_pass }
 import ./history { surface_from }
-import ./lanes { Action, Event }
+import ./lanes { Event }
 import ./periods { Period, covers }
 import ./places { Place, fits, place_of }
 import ./plan { Class, Road }
 import ./replay { Replay, is_true_to, shows, was_waiting }
-import ./reports { Blade, Drift, Inspection, Pass, Refusal }
+import ./reports { Blade, Drift, Inspection, Pass }
 import ./snow { Fall }
 import ./units { Millimeters, Name }
 
@@ -137,10 +139,6 @@ pub fn RoadLog.add_inspection(edit self, inspection: Inspection) {
   @inspections.push(@to_measurement(inspection))
 }
 
-spec fn RoadLog.has_withdrawn(self, inspection: Inspection) -> Bool {
-  measurement_of(@road, inspection) is some(measurement) and @withdrawn.has(measurement)
-}
-
 // Whether a withdrawal was entered in just these words.
 spec fn RoadLog.has_withdrawal(self, inspection: Inspection) -> Bool {
   any _, withdrawals in @withdrawn { withdrawals.has(inspection) }
@@ -169,171 +167,7 @@ pub fn RoadLog.withdraw(edit self, inspection: Inspection) {
   @withdrawn.get_or_insert(measurement, []).push(inspection)
 }
 
-pub spec fn RoadLog.has_unmatched(self, withdrawal: Inspection) -> Bool {
-  @has_withdrawal(withdrawal) and not @has_entered(withdrawal)
-}
-
-pub fn RoadLog.unmatched_withdrawals(self) -> List<Inspection> {
-  claim every each: Inspection { result.has(each) == @has_unmatched(each) }
-
-  entered = Set<Measurement>.of(@inspections)
-  @withdrawn.entry_list().filter(each => not entered.has(each.key)).flat_map(each => each.value)
-}
-
 fn RoadLog.to_measurement(self, inspection: Inspection) -> Measurement {
   place = Place.new(@road, inspection.lanes, inspection.from_m, inspection.to_m)
   Measurement { at: inspection.at, place, mm: inspection.mm }
-}
-
-// A pass plows just if its blade was down, and salts just if it spread salt.
-spec fn LoggedPass.made(self, event: Event) -> Bool {
-  event.at == @run.at
-    and event.span == @run.place.span
-    and ((event.action is :plow and @blade is :down) or (event.action is :salt and @salt))
-}
-
-// Whether a pass was reported with the blade down, and with it up too.
-spec fn RoadLog.has_corrected(self, pass: LoggedPass) -> Bool {
-  pass.blade is :down and @raised.has(pass.run)
-}
-
-spec fn RoadLog.counts_on(self, lane: Int, pass: LoggedPass) -> Bool {
-  pass.run.place.lanes.includes(lane) and not @has_corrected(pass)
-}
-
-spec fn events_of(pass: LoggedPass) -> [Event] {
-  claim every event: Event { result.has(event) == pass.made(event) }
-
-  (at, span) = (pass.run.at, pass.run.place.span)
-  (if pass.blade is :down { [Event { at, action: :plow, span }] } else { [] })
-    + (if pass.salt { [Event { at, action: :salt, span }] } else { [] })
-}
-
-spec fn LoggedDrift.event(self) -> Event { Event { at: @at, action: :drift, span: @place.span } }
-
-spec fn Measurement.event(self) -> Event {
-  Event { at: @at, action: :inspect(@mm), span: @place.span }
-}
-
-// All that counts on the lane at this position.
-spec fn RoadLog.events_on(self, lane: Int) -> [Event] {
-  opaque
-
-  claim every event: Event {
-    result.has(event)
-      == ((any drift in @drifts { drift.place.lanes.includes(lane) and drift.event() == event })
-        or (any pass in @passes { @counts_on(lane, pass) and pass.made(event) })
-        or any each in @inspections {
-          each.place.lanes.includes(lane) and not @withdrawn.has(each) and each.event() == event
-        })
-  }
-
-  @drifts_on(lane) + @passes_on(lane) + @findings_on(lane)
-}
-
-spec fn RoadLog.drifts_on(self, lane: Int) -> [Event] {
-  @drifts.filter(drift => drift.place.lanes.includes(lane)).map(drift => drift.event())
-}
-
-spec fn RoadLog.passes_on(self, lane: Int) -> [Event] {
-  @passes.flat_map(pass => if @counts_on(lane, pass) { events_of(pass) } else { [] })
-}
-
-spec fn RoadLog.findings_on(self, lane: Int) -> [Event] {
-  counted =
-    @inspections.filter(each => each.place.lanes.includes(lane) and not @withdrawn.has(each))
-  counted.map(each => each.event())
-}
-
-fn RoadLog.gather_events(self, lane: Int) -> List<Event> {
-  claim result == @events_on(lane)
-
-  var events = List<Event>()
-  for LoggedDrift { at, place } in @drifts {
-    if place.lanes.has(lane) { events.push(Event { at, action: :drift, span: place.span }) }
-  }
-
-  prove events == @drifts_on(lane)
-  for LoggedPass { run, blade, salt } in @passes {
-    if not run.place.lanes.has(lane) or (blade is :down and @raised.has(run)) { continue }
-    (at, span) = (run.at, run.place.span)
-    if blade is :down { events.push(Event { at, action: :plow, span }) }
-    if salt { events.push(Event { at, action: :salt, span }) }
-  }
-
-  prove events == @drifts_on(lane) + @passes_on(lane)
-  for each in @inspections {
-    if not each.place.lanes.has(lane) or @withdrawn.has(each) { continue }
-    events.push(Event { at: each.at, action: :inspect(each.mm), span: each.place.span })
-  }
-
-  events
-}
-
-// `waits` covers each moment so far at which the road wasn't clear. Its periods may overlap.
-pub data Assessment { standing: RoadStanding, waits: List<Period> }
-
-// Whether no meter of any lane needed a pass at this moment, by the events up to then.
-pub spec fn RoadLog.was_clear(self, setting: Setting, at: Moment) -> Bool {
-  every i in 0..@road.lanes.size { not was_waiting(setting, @events_on(i), @road.length_m, at) }
-}
-
-// Whether every lane stands as its events say, and the road is clear just if they all are.
-pub spec fn RoadLog.stands_as(self, standing: RoadStanding, setting: Setting) -> Bool {
-  standing.name == @road.name
-    and standing.is_clear == @was_clear(setting, setting.now)
-    and standing.lanes.size == @road.lanes.size
-    and every i, lane in standing.lanes {
-      lane.name == @road.lanes[i] and is_true_to(lane, @events_on(i), @road.length_m, setting)
-    }
-}
-
-// Whether these cover just the moments so far at which the road wasn't clear.
-pub spec fn RoadLog.has_waited(self, waits: [Period], setting: Setting) -> Bool {
-  every at: Moment {
-    covers(waits, at) == (at <= setting.now and not @was_clear(setting, at))
-  }
-}
-
-pub fn RoadLog.assess(self, setting: Setting) -> Assessment {
-  claim @stands_as(result.standing, setting)
-  claim @has_waited(result.waits, setting)
-
-  var replayed = List<NamedLane>(), waits = List<Period>()
-  for done, name in @road.lanes {
-    invariant replayed.size == done and every i, each in replayed {
-      each.name == @road.lanes[i]
-        and each.lane.length == @road.length_m
-        and shows(each.lane, @events_on(i), setting.class, setting.now)
-    }
-
-    // The waits are those of the lanes so far.
-    invariant every at: Moment {
-      covers(waits, at)
-        == (at <= setting.now
-          and any i in 0..done { was_waiting(setting, @events_on(i), @road.length_m, at) })
-    }
-
-    Replay { lane, waits: lane_waits } = Replay.of(@gather_events(done), @road.length_m, setting)
-    waits.extend(lane_waits)
-
-    replayed.push(NamedLane { name, lane })
-  }
-
-  standing = setting.assess_road(@road.name, replayed)
-  prove every i in 0..@road.lanes.size {
-    is_true_to(standing.lanes[i], @events_on(i), @road.length_m, setting)
-  } by {
-    replay.stands_as_shown(standing.lanes[i], replayed[i].lane, @events_on(i), setting)
-  }
-
-  prove every i in 0..@road.lanes.size {
-    conditions.lane_needs_pass(setting, replayed[i].lane, setting.now)
-      == was_waiting(setting, @events_on(i), @road.length_m, setting.now)
-  } by {
-    // A lane's stretches need a pass just if its meters do.
-    replay.waits_as_shown(replayed[i].lane, @events_on(i), setting, setting.now)
-  }
-
-  Assessment { standing, waits }
 }

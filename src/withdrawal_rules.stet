@@ -10,10 +10,6 @@ spec fn is_a_match(a: Inspection, b: Inspection) -> Bool {
     and a.mm == b.mm
 }
 
-spec fn RoadLog.has_entered(self, inspection: Inspection) -> Bool {
-  measurement_of(@road, inspection) is some(measurement) and @inspections.has(measurement)
-}
-
 // A withdrawal applies to just the inspections that it matches, even if they haven't arrived yet.
 pub proof fn a_withdrawal_finds_its_match(
   was: RoadLog,
