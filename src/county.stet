@@ -1,5 +1,5 @@
 // Keeps a county's plan and reports, and works out its standing at any moment.
-part county_rules, route_rules, proofs/county
+part county_terms, rules/routes, proofs/county
 
 import json { Json }
 import ./conditions { LaneStanding, RoadStanding, Setting }

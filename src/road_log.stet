@@ -1,7 +1,7 @@
 // Records one road's passes, drifts, inspections and withdrawals. Each is put in a form that
 // doesn't depend on how it was written, so that those which match are equal.
 part road_matching, road_assessment
-part road_rules, pass_rules, inspection_rules, withdrawal_rules, proofs/road_log
+part rules/roads, rules/passes, rules/inspections, rules/withdrawals, proofs/road_log
 
 import ./conditions { NamedLane, RoadStanding, Setting, needs_pass }
 import ./history { surface_from }

@@ -1,4 +1,6 @@
 // Adds up the snow that falls in one zone.
+part proofs/snow
+
 import ./units { Millimeters }
 
 // A depth in trillionths of a millimeter. It's this fine so that rounding part of a snowfall
@@ -120,64 +122,3 @@ fn Accumulation.removed_by(self, plowed_at: Moment?) -> Depth {
 }
 
 spec fn fallen_in(steps: [Step], at: Moment) -> Int { steps.sum(step => step.fall.fallen_by(at)) }
-
-// The first `count` falls add up to the finished ones and a part of the next.
-proof fn totals_add_up(snow: Accumulation, at: Moment, finished: Int, count: Int) {
-  require 0 <= count <= snow.steps.size and 0 <= finished <= snow.steps.size
-  require every i, step in snow.steps { (i < finished) == (step.fall.to <= at) }
-  claim fallen_in(snow.steps[..count], at)
-    == if count > finished {
-      snow.steps[finished].total_before + snow.steps[finished].fall.fallen_by(at)
-    } else if count > 0 {
-      snow.steps[count - 1].total_after
-    } else {
-      0
-    }
-
-  if count > 0 { totals_add_up(snow, at, finished, count - 1) }
-}
-
-// Snow only builds up, so none has fallen since a pass that's still to come.
-pub proof fn none_before_a_pass(snow: Accumulation, plowed_at: Moment, at: Moment) {
-  require at <= plowed_at
-  claim snow.depth_since(plowed_at, at) <= 0
-}
-
-// An earlier pass leaves at least as much snow as a later one.
-pub proof fn more_since_earlier(snow: Accumulation, earlier: Moment?, later: Moment, at: Moment) {
-  claim if (earlier else later) <= later {
-    snow.depth_since(earlier, at) >= snow.depth_since(later, at)
-  }
-}
-
-// Snow that hasn't begun adds nothing to a depth.
-pub proof fn later_snow_adds_nothing(
-  a: Accumulation,
-  b: Accumulation,
-  plowed_at: Moment?,
-  at: Moment,
-) {
-  require every fall: Fall { fall.from > at or a.falls().has(fall) == b.falls().has(fall) }
-  require (plowed_at else at) <= at
-  claim a.depth_since(plowed_at, at) == b.depth_since(plowed_at, at)
-
-  same_falls_same_total(a, b, at)
-  same_falls_same_total(a, b, plowed_at else at)
-}
-
-proof fn same_falls_same_total(a: Accumulation, b: Accumulation, at: Moment) {
-  require every fall: Fall { fall.from > at or a.falls().has(fall) == b.falls().has(fall) }
-  claim a.falls().sum(fall => fall.fallen_by(at)) == b.falls().sum(fall => fall.fallen_by(at))
-
-  // Each total is that of the falls which have begun, and those are the same list.
-  begun_a = a.falls().filter(fall => fall.from <= at)
-  begun_b = b.falls().filter(fall => fall.from <= at)
-  same_members_sorted(begun_a, begun_b, (x, y) => x.from < y.from)
-  only_begun_falls_count(a.falls(), at)
-  only_begun_falls_count(b.falls(), at)  // The same goes for the other total.
-}
-
-proof fn only_begun_falls_count(falls: [Fall], at: Moment) {
-  claim falls.filter(fall => fall.from <= at).sum(fall => fall.fallen_by(at))
-    == falls.sum(fall => fall.fallen_by(at))
-}

@@ -1,6 +1,27 @@
-// Why snow that begins after a target was due leaves that storm on its route's record, and why a
-// route is snowing just while snow falls.
+// Why a route has just the waits and zones of its own roads, why snow that begins after a target
+// was due leaves that storm on its record, and why it's snowing just while snow falls.
 part of county
+
+proof fn gathers_the_waits(
+  ground: Ground,
+  all: [Assessment],
+  group: [Assessment],
+  route: Route,
+  now: Moment,
+) {
+  require ground.assesses_every_road(all, now), ground.has_just_the_route(group, all, route.name)
+  claim ground.has_route_waits(route, group, now)
+  claim ground.has_route_zones(route, group)
+
+  prove every i, entry in ground.roads.entry_list() {
+    ground.is_on(route.name, all[i]) == (entry.value.road.route == route.name)
+  }
+
+  prove every at: Moment {
+    (any road in group { covers(road.waits, at) })
+      == any road in all { ground.is_on(route.name, road) and covers(road.waits, at) }
+  }
+}
 
 spec fn Ground.has_every_setting(self, now: Moment) -> Bool {
   every _, log in @roads { @setting_for(log.road, now) is not none }

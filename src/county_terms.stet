@@ -246,24 +246,3 @@ spec fn Ground.has_just_the_route(
 ) -> Bool {
   identical(group, all.filter(road => @is_on(route, road)))
 }
-
-proof fn gathers_the_waits(
-  ground: Ground,
-  all: [Assessment],
-  group: [Assessment],
-  route: Route,
-  now: Moment,
-) {
-  require ground.assesses_every_road(all, now), ground.has_just_the_route(group, all, route.name)
-  claim ground.has_route_waits(route, group, now)
-  claim ground.has_route_zones(route, group)
-
-  prove every i, entry in ground.roads.entry_list() {
-    ground.is_on(route.name, all[i]) == (entry.value.road.route == route.name)
-  }
-
-  prove every at: Moment {
-    (any road in group { covers(road.waits, at) })
-      == any road in all { ground.is_on(route.name, road) and covers(road.waits, at) }
-  }
-}

@@ -152,33 +152,3 @@ pub proof fn a_raised_blade_clears_nothing(
     less_plowing_ends_no_wait(log.events_on(i), was.events_on(i), length, setting, at)
   }
 }
-
-proof fn less_plowing_ends_no_wait(
-  all: [Event],
-  fewer: [Event],
-  length: Int,
-  setting: Setting,
-  at: Moment,
-) {
-  require every event in fewer { all.has(event) or event.action is :salt }
-  require every event in all { fewer.has(event) or event.action is :salt | :plow }
-  claim if was_waiting(setting, all, length, at) { was_waiting(setting, fewer, length, at) }
-
-  prove every meter in 0..length {
-    if needs_pass(setting, surface_from(all, setting.class, meter, at), at) {
-      needs_pass(setting, surface_from(fewer, setting.class, meter, at), at)
-    }
-  } by {
-    history.with_fewer_plows(all, fewer, setting.class, meter, at)
-    before = surface_from(all, setting.class, meter, at)
-    after = surface_from(fewer, setting.class, meter, at)
-    if before.plowed_at is some(plowed_at) {
-      snow.more_since_earlier(
-        setting.snow,
-        after.last_shallow?.at else after.plowed_at,
-        plowed_at,
-        at,
-      )
-    }
-  }
-}

@@ -15,7 +15,7 @@ pub proof fn a_drift_reopens_a_road(was: RoadLog, log: RoadLog, drift: Drift, se
 
 // One meter of a drift that hasn't been plowed or found shallow since keeps a road from being
 // clear.
-proof fn a_drift_stays_until_removed(
+pub proof fn a_drift_stays_until_removed(
   log: RoadLog,
   lane: Int,
   drift: Event,
