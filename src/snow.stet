@@ -95,30 +95,31 @@ fn Accumulation.total_by(self, at: Moment) -> Depth {
   step.total_before + step.fall.fallen_by(at)
 }
 
-// Returns the snow at `now` on a surface that was last plowed at `plowed_at`, if ever.
-pub fn Accumulation.depth_since(self, plowed_at: Moment?, now: Moment) -> Depth {
-  // It's all that has fallen, less what had fallen by the pass.
+// Returns the snow that falls from `start`, such as the time of a pass or an inspection, until
+// `now`. With no start, it counts from the first snowfall.
+pub fn Accumulation.depth_since(self, start: Moment?, now: Moment) -> Depth {
+  // It's all that has fallen, less what had fallen by the start.
   claim result
     == @falls().sum(fall => fall.fallen_by(now))
-      - if plowed_at is some(at) { @falls().sum(fall => fall.fallen_by(at)) } else { 0 }
+      - if start is some(at) { @falls().sum(fall => fall.fallen_by(at)) } else { 0 }
 
-  @total_by(now) - @removed_by(plowed_at)
+  @total_by(now) - @total_at_start(start)
 }
 
-// Returns the first moment at which such a surface has this depth on it.
-pub fn Accumulation.reaches(self, plowed_at: Moment?, depth: Depth) -> Moment? {
+// Returns the first moment at which this much snow has fallen since `start`.
+pub fn Accumulation.reaches(self, start: Moment?, depth: Depth) -> Moment? {
   require depth > 0
   claim every now: Moment {
-    (result is some(at) and at <= now) == (@depth_since(plowed_at, now) >= depth)
+    (result is some(at) and at <= now) == (@depth_since(start, now) >= depth)
   }
 
-  total = @removed_by(plowed_at) + depth
+  total = @total_at_start(start) + depth
   step = try @steps.get(@steps.partition_point(each => each.total_after < total))
   step.fall.reaches(total - step.total_before)
 }
 
-fn Accumulation.removed_by(self, plowed_at: Moment?) -> Depth {
-  if plowed_at is some(at) { @total_by(at) } else { 0 }
+fn Accumulation.total_at_start(self, start: Moment?) -> Depth {
+  if start is some(at) { @total_by(at) } else { 0 }
 }
 
 spec fn fallen_in(steps: [Step], at: Moment) -> Int { steps.sum(step => step.fall.fallen_by(at)) }

@@ -32,11 +32,11 @@ internal spec fn StormStanding.has_right_verdict(self, now: Moment) -> Bool {
   }
 }
 
-spec fn StormStanding.shows(self, storm: Period, gap: Duration, now: Moment) -> Bool {
+spec fn StormStanding.shows(self, storm: Period, longest_lull: Duration, now: Moment) -> Bool {
   has_ended = storm.last <= now
   @started_at == storm.first
     and @ended_at == (if has_ended { some(storm.last) } else { none })
-    and @may_resume == (has_ended and now - storm.last <= gap)
+    and @may_resume == (has_ended and now - storm.last <= longest_lull)
 }
 
 // The periods in which snow fell, of those that had started by `now`.
@@ -50,22 +50,22 @@ spec fn snowy_periods(falls: [Fall], now: Moment) -> [Period] {
 pub spec fn shows_storms(
   shown: [StormStanding],
   falls: [Fall],
-  gap: Duration,
+  longest_lull: Duration,
   now: Moment,
 ) -> Bool {
   any storms: List<Period> {
-    joins(storms, snowy_periods(falls, now), gap)
+    joins(storms, snowy_periods(falls, now), longest_lull)
       and shown.size == storms.size
-      and every i, storm in storms { shown[i].shows(storm, gap, now) }
+      and every i, storm in storms { shown[i].shows(storm, longest_lull, now) }
   }
 }
 
 // Returns the storms that have started by `now`.
-pub fn find_storms(falls: [Fall], gap: Duration, now: Moment) -> List<Period> {
-  claim joins(result, snowy_periods(falls, now), gap)
+pub fn find_storms(falls: [Fall], longest_lull: Duration, now: Moment) -> List<Period> {
+  claim joins(result, snowy_periods(falls, now), longest_lull)
 
   started = falls.filter(fall => fall.amount > 0 and fall.from <= now)
-  join(started.map(fall => Period { first: fall.from, last: fall.to }), gap)
+  join(started.map(fall => Period { first: fall.from, last: fall.to }), longest_lull)
 }
 
 // A route's record up to `now`. `waits` covers each moment at which any of its roads wasn't clear.

@@ -7,7 +7,7 @@ fn fall(from: Int, to: Int, amount: Millimeters) -> Fall {
   Fall { from: minute(from), to: minute(to), amount }
 }
 
-test "snow that resumes within the gap is the same storm, and a dry report is no storm" {
+test "snow that resumes within the longest lull is the same storm, and a dry report is no storm" {
   falls = [fall(181, 200, 1), fall(0, 30, 1), fall(90, 120, 1), fall(120, 181, 0)]
   expect find_storms(falls, 1h, minute(182)) == [minutes(0, 120), minutes(181, 200)]
   expect find_storms(falls, 1h, minute(90) - 1us) == [minutes(0, 30)]

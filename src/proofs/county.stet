@@ -77,19 +77,19 @@ proof fn keeps_the_storm(
 
   // A storm still ends at the same moment, so it's due at the same one too.
   if storm.ended_at is some(end) {
-    gap = min(was.network.storm_gap, route.after_storm_minutes * 1m)
+    longest_lull = min(was.network.storm_gap, route.after_storm_minutes * 1m)
     prove every old_falls: List<Fall> {
       every falls: List<Fall> {
         if was.has_route_falls(route, old_falls)
             and ground.has_route_falls(route, falls)
-            and shows_storms(before, old_falls, gap, now)
-            and shows_storms(after, falls, gap, later) {
+            and shows_storms(before, old_falls, longest_lull, now)
+            and shows_storms(after, falls, longest_lull, later) {
           any kept in after { kept.ended_at == end }
         }
       }
     } by {
       gains_one_fall(was, ground, snowfall, route, old_falls, falls)
-      keeps_its_end(before, after, old_falls, falls, gap, end, now, later)
+      keeps_its_end(before, after, old_falls, falls, longest_lull, end, now, later)
     }
   }
 
@@ -166,12 +166,12 @@ proof fn snows_as_shown(ground: Ground, route: Route, shown: [StormStanding], no
 
   claim (any storm in shown { storm.verdict is :snowing }) == ground.has_snow_falling(route, now)
 
-  gap = min(ground.network.storm_gap, route.after_storm_minutes * 1m)
+  longest_lull = min(ground.network.storm_gap, route.after_storm_minutes * 1m)
   prove every falls: List<Fall> {
-    if ground.has_route_falls(route, falls) and shows_storms(shown, falls, gap, now) {
+    if ground.has_route_falls(route, falls) and shows_storms(shown, falls, longest_lull, now) {
       (any storm in shown { storm.ended_at is none }) == ground.has_snow_falling(route, now)
     }
   } by {
-    shows_snow_falling(shown, falls, gap, now)
+    shows_snow_falling(shown, falls, longest_lull, now)
   }
 }

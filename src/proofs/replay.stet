@@ -153,7 +153,7 @@ proof fn ends_no_other_wait(before: Lane, after: Lane, event: Event, setting: Se
           stretch.span.overlaps(event.span) and needs_pass(setting, stretch.surface, at)
         }))
 
-  snow.none_before_a_pass(setting.snow, event.at, at)
+  snow.none_before_the_start(setting.snow, event.at, at)
 
   by_the_meter(before, 0, before.length, setting, at)
   by_the_meter(after, 0, after.length, setting, at)

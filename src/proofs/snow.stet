@@ -18,13 +18,13 @@ proof fn totals_add_up(snow: Accumulation, at: Moment, finished: Int, count: Int
   if count > 0 { totals_add_up(snow, at, finished, count - 1) }
 }
 
-// Snow only builds up, so none has fallen since a pass that's still to come.
-pub proof fn none_before_a_pass(snow: Accumulation, plowed_at: Moment, at: Moment) {
-  require at <= plowed_at
-  claim snow.depth_since(plowed_at, at) <= 0
+// Snow only builds up, so none has fallen since a moment that's still to come.
+pub proof fn none_before_the_start(snow: Accumulation, start: Moment, at: Moment) {
+  require at <= start
+  claim snow.depth_since(start, at) <= 0
 }
 
-// An earlier pass leaves at least as much snow as a later one.
+// At least as much snow has fallen since an earlier moment as since a later one.
 pub proof fn more_since_earlier(snow: Accumulation, earlier: Moment?, later: Moment, at: Moment) {
   claim if (earlier else later) <= later {
     snow.depth_since(earlier, at) >= snow.depth_since(later, at)
@@ -32,18 +32,13 @@ pub proof fn more_since_earlier(snow: Accumulation, earlier: Moment?, later: Mom
 }
 
 // Snow that hasn't begun adds nothing to a depth.
-pub proof fn later_snow_adds_nothing(
-  a: Accumulation,
-  b: Accumulation,
-  plowed_at: Moment?,
-  at: Moment,
-) {
+pub proof fn later_snow_adds_nothing(a: Accumulation, b: Accumulation, start: Moment?, at: Moment) {
   require every fall: Fall { fall.from > at or a.falls().has(fall) == b.falls().has(fall) }
-  require (plowed_at else at) <= at
-  claim a.depth_since(plowed_at, at) == b.depth_since(plowed_at, at)
+  require (start else at) <= at
+  claim a.depth_since(start, at) == b.depth_since(start, at)
 
   same_falls_same_total(a, b, at)
-  same_falls_same_total(a, b, plowed_at else at)
+  same_falls_same_total(a, b, start else at)
 }
 
 proof fn same_falls_same_total(a: Accumulation, b: Accumulation, at: Moment) {

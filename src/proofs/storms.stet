@@ -2,39 +2,44 @@
 // just while snow falls.
 part of storms
 
-// Whether snow stops at this moment, and doesn't resume within the gap.
-spec fn stops_at(periods: [Period], end: Moment, gap: Duration) -> Bool {
+// Whether snow stops at this moment, and doesn't resume within the longest lull.
+spec fn stops_at(periods: [Period], end: Moment, longest_lull: Duration) -> Bool {
   (any period in periods { period.last == end })
-    and every period in periods { period.last <= end or period.first - end > gap }
+    and every period in periods { period.last <= end or period.first - end > longest_lull }
 }
 
-proof fn ends_where_snow_stops(joined: [Period], periods: [Period], gap: Duration, end: Moment) {
-  require gap >= 0s, joins(joined, periods, gap)
-  claim (any whole in joined { whole.last == end }) == stops_at(periods, end, gap)
+proof fn ends_where_snow_stops(
+  joined: [Period],
+  periods: [Period],
+  longest_lull: Duration,
+  end: Moment,
+) {
+  require longest_lull >= 0s, joins(joined, periods, longest_lull)
+  claim (any whole in joined { whole.last == end }) == stops_at(periods, end, longest_lull)
 
-  prove if stops_at(periods, end, gap) {
-    not any whole in joined { whole.first <= end + gap < whole.last }
+  prove if stops_at(periods, end, longest_lull) {
+    not any whole in joined { whole.first <= end + longest_lull < whole.last }
   }
 }
 
 proof fn shows_each_end(
   shown: [StormStanding],
   falls: [Fall],
-  gap: Duration,
+  longest_lull: Duration,
   now: Moment,
   end: Moment,
 ) {
-  require gap >= 0s, shows_storms(shown, falls, gap, now)
+  require longest_lull >= 0s, shows_storms(shown, falls, longest_lull, now)
   claim (any storm in shown { storm.ended_at == end })
-    == (end <= now and stops_at(snowy_periods(falls, now), end, gap))
+    == (end <= now and stops_at(snowy_periods(falls, now), end, longest_lull))
 
   snowy = snowy_periods(falls, now)
   prove every joined: List<Period> {
-    if joins(joined, snowy, gap) {
-      (any whole in joined { whole.last == end }) == stops_at(snowy, end, gap)
+    if joins(joined, snowy, longest_lull) {
+      (any whole in joined { whole.last == end }) == stops_at(snowy, end, longest_lull)
     }
   } by {
-    ends_where_snow_stops(joined, snowy, gap, end)
+    ends_where_snow_stops(joined, snowy, longest_lull, end)
   }
 }
 
@@ -43,28 +48,33 @@ pub proof fn keeps_its_end(
   after: [StormStanding],
   old_falls: [Fall],
   falls: [Fall],
-  gap: Duration,
+  longest_lull: Duration,
   end: Moment,
   now: Moment,
   later: Moment,
 ) {
-  require gap >= 0s,
-    shows_storms(before, old_falls, gap, now),
-    shows_storms(after, falls, gap, later)
+  require longest_lull >= 0s,
+    shows_storms(before, old_falls, longest_lull, now),
+    shows_storms(after, falls, longest_lull, later)
   require every fall: Fall {
-    fall.from - end > gap or falls.has(fall) == old_falls.has(fall)
+    fall.from - end > longest_lull or falls.has(fall) == old_falls.has(fall)
   }
 
-  require now == later or (now - end > gap and now <= later)
+  require now == later or (now - end > longest_lull and now <= later)
   require any storm in before { storm.ended_at == end }
   claim any storm in after { storm.ended_at == end }
 
-  shows_each_end(before, old_falls, gap, now, end)
-  shows_each_end(after, falls, gap, later, end)
+  shows_each_end(before, old_falls, longest_lull, now, end)
+  shows_each_end(after, falls, longest_lull, later, end)
 }
 
-pub proof fn shows_snow_falling(shown: [StormStanding], falls: [Fall], gap: Duration, now: Moment) {
-  require shows_storms(shown, falls, gap, now)
+pub proof fn shows_snow_falling(
+  shown: [StormStanding],
+  falls: [Fall],
+  longest_lull: Duration,
+  now: Moment,
+) {
+  require shows_storms(shown, falls, longest_lull, now)
   claim (any storm in shown { storm.ended_at is none })
     == any fall in falls { fall.is_falling(now) }
 }

@@ -15,7 +15,7 @@ pub proof fn the_depth_shown_decides(events: [Event], setting: Setting, meter: I
     surface.found_deep_at is none and surface.last_shallow == surface.last_finding
   }
 
-  if surface.last_finding is some(found) { snow.none_before_a_pass(setting.snow, at, found.at) }
+  if surface.last_finding is some(found) { snow.none_before_the_start(setting.snow, at, found.at) }
 }
 
 // Whether an event has this inspection's moment, stretch and depth.
@@ -90,7 +90,7 @@ pub proof fn a_deep_finding_puts_off_no_wait(
     setting.now,
   )
   if before.last_shallow is some(shallow) and since <= shallow.at {
-    snow.none_before_a_pass(setting.snow, shallow.at, since)
+    snow.none_before_the_start(setting.snow, shallow.at, since)
   }
 }
 
