@@ -16,7 +16,7 @@ test "a pass gets no credit for anything that its report leaves out" {
     `"blade": "down"`,
   ]
   expect report_with(fields)
-    == Report.pass(Pass { ..plowing(60, "Main St", ["east"], 10, 20), salt: false })
+    == Report.pass(Pass { ..plowing(minute(60), "Main St", ["east"], 10, 20), salt: false })
 
   _ = fields.remove(each(0..fields.size))
   expect report_with(fields) is none

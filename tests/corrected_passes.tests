@@ -1,11 +1,11 @@
 // Tries passes that are entered again with the blade up, on the demo's plan, after a storm that
 // leaves Main St waiting from 02:00.
 import json
-import snow_routes { Pass, Report, Standing, Temperature }
-import /src/helpers { plowing }
-import ./inspections { at, east, in_a_storm, mill_lane_plowed, names, state, west }
+import snow_routes { Pass, Report, Standing }
+import /src/helpers { at, names, plowing, temperature }
+import ./inspections { east, in_a_storm, mill_lane_plowed, state, west }
 
-fn main_street_plowed() -> Pass { plowing(7 * 60, "Main St", ["east", "west"], 0, 4000) }
+fn main_street_plowed() -> Pass { plowing(at(7), "Main St", ["east", "west"], 0, 4000) }
 
 fn raised(pass: Pass) -> Report { :pass(Pass { ..pass, blade: :up }) }
 
@@ -22,7 +22,7 @@ test "a pass that's entered again with the blade up no longer clears its road" {
   for reports in orders {
     shown = town_after(reports, at(9, 1))
     expect state(east(shown)) == (:snowy, 60, at(2)) and state(west(shown)) == (:snowy, 60, at(2))
-    expect names(shown.needing_supervisor) == ["east", "west"]
+    expect names(shown.needing_supervisor) == ["Main St east", "Main St west"]
     expect shown.routes[0].storms[0].verdict == :missed
     expect town_after(reports, at(7)) == town_after([], at(7))
   }
@@ -45,9 +45,9 @@ test "a blade-up report that differs in any one way is another pass" {
 
 test "a corrected pass neither spreads nor removes salt, but its correction may spread some" {
   (salt, salted_m) = each((false, 1000), (true, 4000))
-  mistake = Pass { ..plowing(7 * 60, "Main St", ["east"], 0, 4000), salt: true }
+  mistake = Pass { ..plowing(at(7), "Main St", ["east"], 0, 4000), salt: true }
   reports: List<Report> = [
-    :temperature(Temperature { at: at(0), zone: "valley", celsius: -2 }),
+    temperature("valley", at(0), -2),
     raised(Pass { ..mistake, at: at(6, 30), to_m: 1000 }),
     :pass(mistake),
     raised(Pass { ..mistake, salt }),

@@ -1,19 +1,15 @@
 // Draws small counties: a plan, and twelve hours of reports at odd times and rates.
 import random { Rng }
 import /src/conditions { LaneStanding, StretchStanding }
-import /src/county { County, Standing }
-import /src/helpers { minute }
+import /src/county { Standing }
+import /src/helpers { minute, standing_after }
 import /src/plan { Class, LaneNames, Plan, Road, Route, SaltLifetime }
 import /src/reports { Drift, Handover, Inspection, Pass, Report, Snowfall, Temperature }
 import /src/units { Celsius, Millimeters, Name }
 
 pub data Case { plan: Plan, reports: List<Report>, now: Moment }
 
-pub fn Case.standing(self) -> Standing {
-  var county = County.new(@plan)
-  for report in @reports { county.record(report) }
-  county.standing(@now)
-}
+pub fn Case.standing(self) -> Standing { standing_after(@reports, @now, @plan) }
 
 pub fn random_case(edit rng: Rng) -> Case {
   plan = random_plan(edit rng)

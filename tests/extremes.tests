@@ -1,9 +1,9 @@
 // The claims only cover calls that return, so this looks for a panic at the ends of every range.
+import /src/helpers { standing_after }
 import /src/snow-routes/board
 import /src/plan { Class, Length, Plan, Road, Route, SaltLifetime }
 import /src/reports { Drift, Inspection, Pass, Report, Snowfall, Temperature }
 import /src/units { Minutes }
-import ./counties { Case }
 
 test "no time, depth or distance is too large for a standing" (
   class: Class,
@@ -50,6 +50,6 @@ test "no time, depth or distance is too large for a standing" (
     :drift(Drift { at: drifted_at, road: road.name }),
   ]
 
-  shown = board.render(Case { plan, reports, now }.standing())
+  shown = board.render(standing_after(reports, now, plan))
   if drifted_at <= now { expect shown.contains("0 of 1 roads clear") }
 }

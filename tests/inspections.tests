@@ -3,17 +3,10 @@
 import random
 import snow_routes {
   Condition, Drift, Inspection, LaneNames, LaneStanding, Meters, Millimeters, OverdueLane, Pass,
-  Report, Snowfall, Standing, StretchStanding, Temperature, TotalMillimeters,
+  Report, Standing, StretchStanding, TotalMillimeters,
 }
-import /src/helpers { demo_plan, minute, plowing }
+import /src/helpers { at, names, plowing, snowfall, standing_after, temperature }
 import /src/snow-routes/board
-import ./counties { Case }
-
-pub fn at(hours: Int, minutes: Int = 0) -> Moment { minute(60 * hours + minutes) }
-
-fn snow(from: Moment, to: Moment, mm: Millimeters) -> Report {
-  :snowfall(Snowfall { zone: "valley", from, to, mm })
-}
 
 pub fn found(
   when: Moment,
@@ -26,24 +19,20 @@ pub fn found(
 }
 
 pub fn plowed(hours: Int, lanes: LaneNames, from_m: Meters = 0, to_m: Meters = 4000) -> Report {
-  :pass(plowing(60 * hours, "Main St", lanes, from_m, to_m))
+  :pass(plowing(at(hours), "Main St", lanes, from_m, to_m))
 }
 
 pub fn mill_lane_plowed(hours: Int) -> Report {
-  :pass(plowing(60 * hours, "Mill Ln", ["both"], 0, 900))
+  :pass(plowing(at(hours), "Mill Ln", ["both"], 0, 900))
 }
 
 fn west_drifted(when: Moment, from_m: Meters, to_m: Meters) -> Report {
   :drift(Drift { at: when, road: "Main St", lanes: ["west"], from_m, to_m })
 }
 
-fn standing(reports: [Report], now: Moment) -> Standing {
-  Case { plan: demo_plan(), reports, now }.standing()
-}
-
 // Adds 60 mm from 00:00 to 06:00, so that an untouched Main St waits from 02:00.
 pub fn in_a_storm(reports: [Report], now: Moment) -> Standing {
-  standing(reports + [snow(at(0), at(6), 60)], now)
+  standing_after(reports + [snowfall("valley", at(0), at(6), 60)], now)
 }
 
 pub fn east(shown: Standing) -> LaneStanding { shown.roads[0].lanes[0] }
@@ -58,19 +47,20 @@ fn waits(lane: LaneStanding) -> List<(Int, Int, Moment?)> {
   lane.stretches.map(stretch => (stretch.from_m, stretch.to_m, stretch.waiting_since))
 }
 
-pub fn names(lanes: [OverdueLane]) -> List<Text> { lanes.map(each => each.lane) }
-
 test "a road that was found bare doesn't call for a supervisor after a dusting" {
-  falls: List<Report> = [snow(at(0), at(2), 19), snow(at(12), at(13), 1)]
-  shown = standing(falls + [found(at(6), ["east", "west"], 0)], at(16))
+  falls: List<Report> = [
+    snowfall("valley", at(0), at(2), 19),
+    snowfall("valley", at(12), at(13), 1),
+  ]
+  shown = standing_after(falls + [found(at(6), ["east", "west"], 0)], at(16))
   expect shown.overdue.is_empty() and shown.needing_supervisor.is_empty()
   for lane in shown.roads[0].lanes {
     expect state(lane) == (:clear, 1, none) and lane.inspected_m == 4000
     expect lane.stretches.all(stretch => stretch.plowed_at is none)
   }
 
-  escalated = standing(falls, at(16)).needing_supervisor
-  expect names(escalated) == ["east", "west"]
+  escalated = standing_after(falls, at(16)).needing_supervisor
+  expect names(escalated) == ["Main St east", "Main St west"]
     and escalated.all(lane => lane.waiting_since == at(13))
 }
 
@@ -83,14 +73,16 @@ test "a shallow finding ends a wait from its own time, and new snow starts anoth
   shown = in_a_storm(reports, at(6))
   expect state(east(shown)) == (:snowy, 35, at(4, 30))
   expect state(west(shown)) == (:snowy, 60, at(2))
-  expect names(shown.overdue) == ["west", "east"] and names(shown.needing_supervisor) == ["west"]
+  expect names(shown.overdue) == ["Main St west", "Main St east"]
+    and names(shown.needing_supervisor) == ["Main St west"]
 }
 
 test "a deep finding starts a wait, but doesn't restart one" {
   shown = in_a_storm([found(at(1), ["east"], 25), found(at(3), ["west"], 20)], at(3, 30))
   expect state(east(shown)) == (:snowy, 50, at(1))
   expect state(west(shown)) == (:snowy, 25, at(2))
-  expect names(shown.overdue) == ["east", "west"] and names(shown.needing_supervisor) == ["east"]
+  expect names(shown.overdue) == ["Main St east", "Main St west"]
+    and names(shown.needing_supervisor) == ["Main St east"]
 }
 
 test "a route is first clear when the meters that a plow missed are found bare, and no sooner" {
@@ -112,9 +104,9 @@ test "a route is first clear when the meters that a plow missed are found bare, 
 
 fn with_a_drift_partly_inspected(mm: Millimeters) -> Standing {
   reports: List<Report> = [
-    :temperature(Temperature { at: at(0), zone: "valley", celsius: -2 }),
+    temperature("valley", at(0), -2),
     mill_lane_plowed(7),
-    :pass(Pass { ..plowing(7 * 60, "Main St", ["east", "west"], 0, 4000), salt: true }),
+    :pass(Pass { ..plowing(at(7), "Main St", ["east", "west"], 0, 4000), salt: true }),
     west_drifted(at(7, 30), 1000, 2000),
     found(at(8), ["west"], mm, to_m: 1500),
   ]
@@ -192,9 +184,9 @@ test "a deep finding calls for a pass with no snowfall, and makes no storm" {
     mm: 40,
   }
 
-  shown = standing([:inspection(inspection)], at(3, 30))
+  shown = standing_after([:inspection(inspection)], at(3, 30))
   expect state(shown.roads[2].lanes[0]) == (:snowy, 40, at(1))
-  expect names(shown.needing_supervisor) == ["north"]
+  expect names(shown.needing_supervisor) == ["Ridge Rd north"]
   expect board.render(shown)
     .lines()
     .any(row => row.starts_with("hills") and row.ends_with("no storm yet"))

@@ -1,8 +1,8 @@
 // Compares the library with a model that steps through every minute on every meter. Reports come on
 // multiples of four minutes, at rates that make each depth and lifetime end on a whole minute.
 import random
-import /src/county { County, Standing }
-import /src/helpers { minute }
+import /src/county { Standing }
+import /src/helpers { minute, standing_after }
 import /src/plan { Class, LaneNames, Plan, Road, Route, SaltLifetime }
 import /src/reports { Drift, Handover, Inspection, Pass, Report, Snowfall, Temperature }
 import /src/storms { StormStanding, Verdict }
@@ -293,17 +293,11 @@ table verdict_for(was_clear: Bool, is_in_time: Bool) -> Verdict {
   false | false => :missed
 }
 
-fn standing_after(reports: [Report], now: Int) -> Standing {
-  var county = County.new(small_plan)
-  for report in reports { county.record(report) }
-  county.standing(minute(now))
-}
-
 test "the standing matches the model's" (seed: u64) {
   var rng = random.new(seed)
   reports = random_reports(edit rng)
   now = rng.below(last_minute + 20)
-  standing = standing_after(reports, now)
+  standing = standing_after(reports, minute(now), small_plan)
   check_roads(standing, reports, now)
   for i, route in small_plan.routes {
     expect standing.routes[i].storms == model_storms(reports, route, now)
@@ -316,21 +310,26 @@ test "reports that arrive out of order or twice give the same standing" (seed: u
   var jumbled = reports + reports.filter(_ => rng.below(2) == 0)
   rng.shuffle(edit jumbled)
   now = rng.below(last_minute + 20)
-  expect standing_after(jumbled, now) == standing_after(reports, now)
+  expect standing_after(jumbled, minute(now), small_plan)
+    == standing_after(reports, minute(now), small_plan)
 }
 
 test "handovers change nothing but the trucks" (seed: u64) {
   var rng = random.new(seed)
   reports = random_reports(edit rng)
-  var standing = standing_after(reports, last_minute)
+  var standing = standing_after(reports, minute(last_minute), small_plan)
   for edit route in standing.routes { route.truck = none }
-  expect standing == standing_after(reports.filter(each => each is not :handover(_)), last_minute)
+  expect standing == standing_after(
+    reports.filter(each => each is not :handover(_)),
+    minute(last_minute),
+    small_plan,
+  )
 }
 
 test "the random reports reach every verdict" {
   var rng = random.new(1), verdicts = Set<Verdict>()
   for now in 0..last_minute {
-    for route in standing_after(random_reports(edit rng), now).routes {
+    for route in standing_after(random_reports(edit rng), minute(now), small_plan).routes {
       verdicts.extend(route.storms.map(storm => storm.verdict))
     }
   }

@@ -1,25 +1,18 @@
 // Tries snow that resumes, on the demo's plan: town's target is 3 hours, hills' is 4, and the storm
 // gap is 6. Each day begins with 60 mm in the valley, from 00:00 to 06:00.
-import snow_routes { Millimeters, Plan, Report, Snowfall, Standing, StormStanding, Verdict }
-import /src/helpers { demo_plan, minute, plowing }
+import snow_routes { Plan, Report, Standing, StormStanding, Verdict }
+import /src/helpers { at, demo_plan, plowing, snowfall, standing_after }
 import /src/snow-routes/board
-import ./counties { Case }
-
-fn at(hours: Int, minutes: Int = 0) -> Moment { minute(60 * hours + minutes) }
-
-fn snow(from: Moment, to: Moment, mm: Millimeters, zone: Str = "valley") -> List<Report> {
-  [:snowfall(Snowfall { zone, from, to, mm })]
-}
 
 fn town_plowed(hours: Int) -> List<Report> {
   [
-    :pass(plowing(60 * hours, "Main St", ["east", "west"], 0, 4000)),
-    :pass(plowing(60 * hours, "Mill Ln", ["both"], 0, 900)),
+    :pass(plowing(at(hours), "Main St", ["east", "west"], 0, 4000)),
+    :pass(plowing(at(hours), "Mill Ln", ["both"], 0, 900)),
   ]
 }
 
 fn standing(reports: [Report], now: Moment, plan: Plan = demo_plan()) -> Standing {
-  Case { plan, reports: snow(at(0), at(6), 60) + reports, now }.standing()
+  standing_after([snowfall("valley", at(0), at(6), 60)] + reports, now, plan)
 }
 
 fn town_storms(reports: [Report], now: Moment) -> List<StormStanding> {
@@ -38,14 +31,15 @@ fn storm(
 }
 
 test "a flurry after the target was due doesn't erase that it was met late" {
-  expect town_storms(town_plowed(11) + snow(at(11, 30), at(11, 45), 0.01), at(18)) == [
-    storm(at(0), at(6), at(9), :met_late, first_clear_at: at(11)),
-    storm(at(11, 30), at(11, 45), at(14, 45), :met, first_clear_at: at(11, 45)),
-  ]
+  expect town_storms(town_plowed(11) + [snowfall("valley", at(11, 30), at(11, 45), 0.01)], at(18))
+    == [
+      storm(at(0), at(6), at(9), :met_late, first_clear_at: at(11)),
+      storm(at(11, 30), at(11, 45), at(14, 45), :met, first_clear_at: at(11, 45)),
+    ]
 }
 
 test "a target stays missed through the next storm, and is met late once the route is clear" {
-  reports = snow(at(10), at(12), 30) + town_plowed(13)
+  reports = [snowfall("valley", at(10), at(12), 30)] + town_plowed(13)
   expect town_storms(reports, at(11)) == [
     storm(at(0), at(6), at(9), :missed),
     StormStanding { started_at: at(10), verdict: :snowing },
@@ -57,13 +51,13 @@ test "a target stays missed through the next storm, and is met late once the rou
 }
 
 test "snow that resumes just as the target is due is the same storm" {
-  expect town_storms(snow(at(9), at(9, 30), 5), at(10))
+  expect town_storms([snowfall("valley", at(9), at(9, 30), 5)], at(10))
     == [storm(at(0), at(9, 30), at(12, 30), :pending, may_resume: true)]
 }
 
 test "snow that resumes just after the target was due is a new storm" {
   resumed_at = at(9) + each(1s, 1us)
-  expect town_storms(snow(resumed_at, at(9, 30), 5), at(10)) == [
+  expect town_storms([snowfall("valley", resumed_at, at(9, 30), 5)], at(10)) == [
     storm(at(0), at(6), at(9), :missed),
     storm(resumed_at, at(9, 30), at(12, 30), :pending, may_resume: true),
   ]
@@ -77,9 +71,11 @@ test "the board says that snow may resume only until the target is due" {
 }
 
 test "each route divides the snowfall by its own target" {
-  reports = snow(at(0), at(6), 60, "ridge")
-    + snow(at(9, 30), at(10), 5, "ridge")
-    + snow(at(9, 30), at(10), 5)
+  reports = [
+    snowfall("ridge", at(0), at(6), 60),
+    snowfall("ridge", at(9, 30), at(10), 5),
+    snowfall("valley", at(9, 30), at(10), 5),
+  ]
   routes = standing(reports, at(11)).routes
   expect routes[0].storms == [
     storm(at(0), at(6), at(9), :missed),
@@ -90,14 +86,15 @@ test "each route divides the snowfall by its own target" {
 
 test "a storm gap that's shorter than the target still ends a storm" {
   plan = Plan { ..demo_plan(), storm_gap_minutes: 60 }
-  expect standing(snow(at(7, 30), at(8), 5), at(8, 30), plan).routes[0].storms == [
+  expect standing([snowfall("valley", at(7, 30), at(8), 5)], at(8, 30), plan).routes[0].storms == [
     storm(at(0), at(6), at(9), :pending),
     storm(at(7, 30), at(8), at(11), :pending, may_resume: true),
   ]
 }
 
 test "a late report of snow that began by the due time still prolongs the storm" {
-  reports = town_plowed(11) + snow(at(11, 30), at(11, 45), 0.01) + snow(at(8), at(9), 5)
+  reports = town_plowed(11)
+    + [snowfall("valley", at(11, 30), at(11, 45), 0.01), snowfall("valley", at(8), at(9), 5)]
   expect town_storms(reports, at(18))
     == [storm(at(0), at(11, 45), at(14, 45), :met, first_clear_at: at(11, 45))]
 }
@@ -108,26 +105,25 @@ fn snowing_since(started_at: Moment) -> StormStanding {
 
 test "a storm that's reported by the hour is snowing on the hour, until it ends" {
   var reports = List<Report>()
-  for hour in 0..6 { reports.append(snow(at(hour), at(hour + 1), 10)) }
-  if each(false, true) { reports.append(snow(at(6), at(7), 0)) }
+  for hour in 0..6 { reports.push(snowfall("valley", at(hour), at(hour + 1), 10)) }
+  if each(false, true) { reports.push(snowfall("valley", at(6), at(7), 0)) }
 
   for hour in [0, 1, 3] {
-    expect Case { plan: demo_plan(), reports, now: at(hour) }.standing().routes[0].storms
-      == [snowing_since(at(0))]
+    expect standing_after(reports, at(hour)).routes[0].storms == [snowing_since(at(0))]
   }
 
-  expect Case { plan: demo_plan(), reports, now: at(6) }.standing().routes[0].storms
+  expect standing_after(reports, at(6)).routes[0].storms
     == [storm(at(0), at(6), at(9), :pending, may_resume: true)]
 }
 
 test "snow is falling from its first moment, whether it continues a storm or begins one" {
-  expect town_storms(snow(at(9), at(9, 30), 5), at(9)) == [snowing_since(at(0))]
-  expect town_storms(snow(at(10), at(11), 5), at(10))
+  expect town_storms([snowfall("valley", at(9), at(9, 30), 5)], at(9)) == [snowing_since(at(0))]
+  expect town_storms([snowfall("valley", at(10), at(11), 5)], at(10))
     == [storm(at(0), at(6), at(9), :missed), snowing_since(at(10))]
 }
 
 test "flurries can put off a target again and again" {
-  flurries = [9, 12, 15, 18].flat_map(hour => snow(at(hour), at(hour, 1), 0.01))
+  flurries = [9, 12, 15, 18].map(hour => snowfall("valley", at(hour), at(hour, 1), 0.01))
   expect town_storms(flurries + town_plowed(21), at(22))
     == [storm(at(0), at(18, 1), at(21, 1), :met, first_clear_at: at(21))]
   expect town_storms(town_plowed(21), at(22))
@@ -137,7 +133,7 @@ test "flurries can put off a target again and again" {
 test "a dusting in one of a route's zones puts off the target for its roads in another" {
   var plan = demo_plan()
   plan.roads[2].route = "town"
-  shown = standing(snow(at(0), at(20), 1, "ridge") + town_plowed(21), at(22), plan)
+  shown = standing([snowfall("ridge", at(0), at(20), 1)] + town_plowed(21), at(22), plan)
   expect shown.routes[0].storms
     == [storm(at(0), at(20), at(23), :met, first_clear_at: at(21), may_resume: true)]
   expect board.render(shown).contains("2027-01-07 21:00  met (unless snow resumes)\n")

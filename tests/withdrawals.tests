@@ -1,9 +1,9 @@
 // Tries withdrawals on the demo's plan, in a storm that leaves Main St waiting from 02:00.
 import json
-import snow_routes { County, Drift, Inspection, Pass, Report, Temperature }
-import /src/helpers { demo_plan, plowing }
+import snow_routes { County, Drift, Inspection, Pass, Report }
+import /src/helpers { at, demo_plan, names, plowing, temperature }
 import /src/snow-routes/board
-import ./inspections { at, east, found, in_a_storm, mill_lane_plowed, names, plowed, state, west }
+import ./inspections { east, found, in_a_storm, mill_lane_plowed, plowed, state, west }
 
 fn withdrawal_of(report: Report) -> Report {
   :inspection(inspection) = report else panic("only inspections can be withdrawn")
@@ -16,7 +16,7 @@ test "a lane that was wrongly entered as bare goes back on the supervisor's list
 
   shown = in_a_storm([mistake, withdrawal_of(mistake)], at(4, 30))
   expect state(east(shown)) == (:snowy, 45, at(2)) and east(shown).inspected_m == 0
-  expect names(shown.needing_supervisor) == ["east", "west"]
+  expect names(shown.needing_supervisor) == ["Main St east", "Main St west"]
 }
 
 test "a depth that was too high no longer outweighs its correction" {
@@ -45,14 +45,14 @@ test "an inspection of both lanes can be withdrawn, and entered for one" {
   shown = in_a_storm([mistake, withdrawal_of(mistake), found(at(7), ["east"], 5)], at(8))
   expect state(east(shown)) == (:clear, 5, none)
   expect state(west(shown)) == (:snowy, 60, at(2)) and west(shown).inspected_m == 0
-  expect names(shown.needing_supervisor) == ["west"]
+  expect names(shown.needing_supervisor) == ["Main St west"]
 }
 
 test "a drift that a withdrawn inspection had removed is back, and the salt stays" {
   mistake = found(at(8), ["east"], 3)
   reports: List<Report> = [
-    :temperature(Temperature { at: at(0), zone: "valley", celsius: -2 }),
-    :pass(Pass { ..plowing(7 * 60, "Main St", ["east"], 0, 4000), salt: true }),
+    temperature("valley", at(0), -2),
+    :pass(Pass { ..plowing(at(7), "Main St", ["east"], 0, 4000), salt: true }),
     :drift(Drift { at: at(7, 30), road: "Main St", lanes: ["east"], from_m: 1000, to_m: 2000 }),
     mistake,
     withdrawal_of(mistake),

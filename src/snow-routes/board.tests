@@ -1,11 +1,7 @@
-import snow_routes { County, Drift, Handover, Millimeters, Report, Snowfall }
-import ../helpers { demo_plan, minute, plowing }
+import snow_routes { Drift, Handover, Report }
+import ../helpers { minute, plowing, snowfall, standing_after }
 
-fn board_after(reports: [Report], now: Moment) -> Text {
-  var county = County.new(demo_plan())
-  for report in reports { county.record(report) }
-  render(county.standing(now))
-}
+fn board_after(reports: [Report], now: Moment) -> Text { render(standing_after(reports, now)) }
 
 test "a quiet day says so" {
   board = board_after([], minute(0))
@@ -28,10 +24,6 @@ test "a name in a report can't add a line or move the cursor" {
   expect not board.contains("\nT2") and not board.contains("\u{1b}")
 }
 
-fn valley_snow(from: Int, to: Int, mm: Millimeters) -> Report {
-  :snowfall(Snowfall { zone: "valley", from: minute(from), to: minute(to), mm })
-}
-
 // Returns the rows that begin with this name, with one space between their words.
 fn rows_for(board: Str, name: Str) -> List<Text> {
   board.lines().filter(line => line.starts_with(name)).map(line => line.words().list().join(" "))
@@ -39,9 +31,9 @@ fn rows_for(board: Str, name: Str) -> List<Text> {
 
 test "each storm has a row, and only the one that could resume says so" {
   reports: List<Report> = [
-    valley_snow(0, 60, 30),
-    :pass(plowing(300, "Main St", ["east", "west"], 0, 4000)),
-    valley_snow(600, 660, 30),
+    snowfall("valley", minute(0), minute(60), 30),
+    :pass(plowing(minute(300), "Main St", ["east", "west"], 0, 4000)),
+    snowfall("valley", minute(600), minute(660), 30),
   ]
   first: Text = "town - 2027-01-07 01:00 2027-01-07 04:00 2027-01-07 05:00 met late"
   expect rows_for(board_after(reports, minute(630)), "town") == [first, "town - - - - snowing"]
@@ -53,7 +45,7 @@ test "each storm has a row, and only the one that could resume says so" {
 
 test "an overdue lane is shown with its exact snow, even if no truck has its route" {
   reports: List<Report> = [
-    valley_snow(0, 60, 19.99),
+    snowfall("valley", minute(0), minute(60), 19.99),
     :drift(Drift { at: minute(0), road: "Mill Ln" }),
   ]
   expect rows_for(board_after(reports, minute(241)), "Mill Ln")
@@ -67,7 +59,7 @@ test show_duration {
 }
 
 test "a snowfall feed that stops is shown as silent" {
-  first_hour: List<Report> = [valley_snow(0, 60, 10)]
+  first_hour: List<Report> = [snowfall("valley", minute(0), minute(60), 10)]
   board = board_after(first_hour, minute(600))
   expect rows_for(board, "town")
     == ["town - 2027-01-07 01:00 2027-01-07 04:00 2027-01-07 01:00 met"]
@@ -86,7 +78,11 @@ test "a snowfall feed that stops is shown as silent" {
 }
 
 test "a report of 0 mm ends a silence, and one that hasn't begun doesn't" {
-  reports = [valley_snow(0, 60, 10), valley_snow(60, 570, 0), valley_snow(660, 720, 5)]
+  reports = [
+    snowfall("valley", minute(0), minute(60), 10),
+    snowfall("valley", minute(60), minute(570), 0),
+    snowfall("valley", minute(660), minute(720), 5),
+  ]
   expect rows_for(board_after(reports, minute(600)), "valley") == ["valley 2027-01-07 09:30 0h 30m"]
   expect rows_for(board_after(reports, minute(660)), "valley") == ["valley 2027-01-07 11:00 0h 00m"]
 }

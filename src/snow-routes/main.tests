@@ -3,7 +3,7 @@ import random
 import snow_routes { Drift, Standing }
 import tasks
 import server/scenarios { CommandResult, run_command }
-import ../helpers { demo_plan, demo_plan_json, minute, plowing }
+import ../helpers { at, demo_plan, demo_plan_json, minute, plowing }
 import /tests/counties { Case, is_same_inspection, random_case }
 
 const demo_reports: [u8] = embed "../../demo/storm.jsonl"
@@ -215,8 +215,8 @@ fn run_at(time_of_day: Str, lines: [Text]) -> CommandResult {
 
 test "lines that are dated after the moment shown get one warning" with scenarios {
   drift = `{"type": "drift", "at": "2028-01-07T05:00:00Z", "road": "Main St"}`
-  main_street = json.encode(Report.pass(plowing(9 * 60, "Main St", ["east", "west"], 0, 4000)))
-  mill_lane = json.encode(Report.pass(plowing(8 * 60, "Mill Ln", ["both"], 0, 900)))
+  main_street = json.encode(Report.pass(plowing(at(9), "Main St", ["east", "west"], 0, 4000)))
+  mill_lane = json.encode(Report.pass(plowing(at(8), "Mill Ln", ["both"], 0, 900)))
   with_tool(() => {
     expect run_at("08:00", [the_storm, drift, main_street, mill_lane]) == CommandResult {
       exit_code: 0,
@@ -272,8 +272,8 @@ test "a withdrawal that matches no inspection gets a warning" with scenarios {
 }
 
 test "a mistyped blade-up correction is another pass, and gets no warning" with scenarios {
-  drift = Drift { at: minute(6 * 60), road: "Main St", lanes: ["east"], from_m: 100, to_m: 200 }
-  pass = json.encode(Report.pass(plowing(7 * 60, "Main St", ["east", "west"], 0, 4000)))
+  drift = Drift { at: at(6), road: "Main St", lanes: ["east"], from_m: 100, to_m: 200 }
+  pass = json.encode(Report.pass(plowing(at(7), "Main St", ["east", "west"], 0, 4000)))
   lines: List<Text> = [json.encode(Report.drift(drift)), pass]
   correction = pass.replace(`"blade":"down"`, `"blade":"up"`)
   with_tool(() => {
