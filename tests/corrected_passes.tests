@@ -3,14 +3,14 @@
 import json
 import snow_routes { Pass, Report, Standing }
 import /src/helpers { at, names, plowing, temperature }
-import ./inspections { east, in_a_storm, mill_lane_plowed, state, west }
+import ./town_helpers { east, in_a_storm, mill_lane_plowed, state, west }
 
 fn main_street_plowed() -> Pass { plowing(at(7), "Main St", ["east", "west"], 0, 4000) }
 
 fn raised(pass: Pass) -> Report { :pass(Pass { ..pass, blade: :up }) }
 
 fn town_after(reports: [Report], now: Moment) -> Standing {
-  in_a_storm(reports + [mill_lane_plowed(7)], now)
+  in_a_storm(reports + [mill_lane_plowed(at(7))], now)
 }
 
 test "a pass that's entered again with the blade up no longer clears its road" {

@@ -2,45 +2,15 @@
 // and needs a supervisor after two.
 import random
 import snow_routes {
-  Condition, Drift, Inspection, LaneNames, LaneStanding, Meters, Millimeters, OverdueLane, Pass,
-  Report, Standing, StretchStanding, TotalMillimeters,
+  Drift, Inspection, LaneNames, LaneStanding, Meters, Millimeters, Pass, Report, Standing,
+  StretchStanding,
 }
 import /src/helpers { at, names, plowing, snowfall, standing_after, temperature }
 import /src/snow-routes/board
-
-pub fn found(
-  when: Moment,
-  lanes: LaneNames,
-  mm: Millimeters,
-  from_m: Meters = 0,
-  to_m: Meters = 4000,
-) -> Report {
-  :inspection(Inspection { at: when, road: "Main St", lanes, from_m, to_m, mm })
-}
-
-pub fn plowed(hours: Int, lanes: LaneNames, from_m: Meters = 0, to_m: Meters = 4000) -> Report {
-  :pass(plowing(at(hours), "Main St", lanes, from_m, to_m))
-}
-
-pub fn mill_lane_plowed(hours: Int) -> Report {
-  :pass(plowing(at(hours), "Mill Ln", ["both"], 0, 900))
-}
+import ./town_helpers { east, found, in_a_storm, mill_lane_plowed, plowed, state, west }
 
 fn west_drifted(when: Moment, from_m: Meters, to_m: Meters) -> Report {
   :drift(Drift { at: when, road: "Main St", lanes: ["west"], from_m, to_m })
-}
-
-// Adds 60 mm from 00:00 to 06:00, so that an untouched Main St waits from 02:00.
-pub fn in_a_storm(reports: [Report], now: Moment) -> Standing {
-  standing_after(reports + [snowfall("valley", at(0), at(6), 60)], now)
-}
-
-pub fn east(shown: Standing) -> LaneStanding { shown.roads[0].lanes[0] }
-
-pub fn west(shown: Standing) -> LaneStanding { shown.roads[0].lanes[1] }
-
-pub fn state(lane: LaneStanding) -> (Condition, TotalMillimeters, Moment?) {
-  (lane.condition, lane.snow_mm, lane.waiting_since)
 }
 
 fn waits(lane: LaneStanding) -> List<(Int, Int, Moment?)> {
@@ -89,9 +59,9 @@ test "a route is first clear when the meters that a plow missed are found bare, 
   hours = each(8, 10)
   both: LaneNames = ["east", "west"]
   reports: List<Report> = [
-    mill_lane_plowed(7),
-    plowed(7, both, 0, 2000),
-    plowed(7, both, 2003, 4000),
+    mill_lane_plowed(at(7)),
+    plowed(at(7), both, 0, 2000),
+    plowed(at(7), both, 2003, 4000),
     found(at(hours), both, 0, from_m: 2003, to_m: 2000),
   ]
   shown = in_a_storm(reports, at(12))
@@ -105,7 +75,7 @@ test "a route is first clear when the meters that a plow missed are found bare, 
 fn with_a_drift_partly_inspected(mm: Millimeters) -> Standing {
   reports: List<Report> = [
     temperature("valley", at(0), -2),
-    mill_lane_plowed(7),
+    mill_lane_plowed(at(7)),
     :pass(Pass { ..plowing(at(7), "Main St", ["east", "west"], 0, 4000), salt: true }),
     west_drifted(at(7, 30), 1000, 2000),
     found(at(8), ["west"], mm, to_m: 1500),
@@ -142,12 +112,12 @@ test "no finding changes the last plowing, the salt or an earlier first-clear ti
 
 test "at one moment a plow comes first, the deeper finding counts, and a drift stays" (seed: u64) {
   var reports: List<Report> = [
-    plowed(7, ["east"]),
+    plowed(at(7), ["east"]),
     found(at(7), ["east"], 5),
     found(at(7), ["east"], 30, from_m: 3000),
     found(at(7), ["west"], 0),
     west_drifted(at(7), 0, 100),
-    plowed(8, ["east"]),
+    plowed(at(8), ["east"]),
   ]
   var rng = random.new(seed)
   rng.shuffle(edit reports)

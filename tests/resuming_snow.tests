@@ -1,22 +1,17 @@
 // Tries snow that resumes, on the demo's plan: town's target is 3 hours, hills' is 4, and the storm
-// gap is 6. Each day begins with 60 mm in the valley, from 00:00 to 06:00.
-import snow_routes { Plan, Report, Standing, StormStanding, Verdict }
-import /src/helpers { at, demo_plan, plowing, snowfall, standing_after }
+// gap is 6. Most days begin with 60 mm in the valley, from 00:00 to 06:00.
+import snow_routes { Plan, Report, StormStanding, Verdict }
+import /src/helpers { at, demo_plan, snowfall, standing_after }
 import /src/snow-routes/board
+import ./town_helpers { in_a_storm, mill_lane_plowed, plowed }
 
-fn town_plowed(hours: Int) -> List<Report> {
-  [
-    :pass(plowing(at(hours), "Main St", ["east", "west"], 0, 4000)),
-    :pass(plowing(at(hours), "Mill Ln", ["both"], 0, 900)),
-  ]
+fn town_plowed(when: Moment) -> List<Report> {
+  [plowed(when, ["east", "west"]), mill_lane_plowed(when)]
 }
 
-fn standing(reports: [Report], now: Moment, plan: Plan = demo_plan()) -> Standing {
-  standing_after([snowfall("valley", at(0), at(6), 60)] + reports, now, plan)
-}
-
+// Returns town's storms, the first of which begins with the snow that `in_a_storm` adds.
 fn town_storms(reports: [Report], now: Moment) -> List<StormStanding> {
-  standing(reports, now).routes[0].storms
+  in_a_storm(reports, now).routes[0].storms
 }
 
 fn storm(
@@ -31,7 +26,10 @@ fn storm(
 }
 
 test "a flurry after the target was due doesn't erase that it was met late" {
-  expect town_storms(town_plowed(11) + [snowfall("valley", at(11, 30), at(11, 45), 0.01)], at(18))
+  expect town_storms(
+    town_plowed(at(11)) + [snowfall("valley", at(11, 30), at(11, 45), 0.01)],
+    at(18),
+  )
     == [
       storm(at(0), at(6), at(9), :met_late, first_clear_at: at(11)),
       storm(at(11, 30), at(11, 45), at(14, 45), :met, first_clear_at: at(11, 45)),
@@ -39,7 +37,7 @@ test "a flurry after the target was due doesn't erase that it was met late" {
 }
 
 test "a target stays missed through the next storm, and is met late once the route is clear" {
-  reports = [snowfall("valley", at(10), at(12), 30)] + town_plowed(13)
+  reports = [snowfall("valley", at(10), at(12), 30)] + town_plowed(at(13))
   expect town_storms(reports, at(11)) == [
     storm(at(0), at(6), at(9), :missed),
     StormStanding { started_at: at(10), verdict: :snowing },
@@ -65,9 +63,9 @@ test "snow that resumes just after the target was due is a new storm" {
 
 test "the board says that snow may resume only until the target is due" {
   times = "2027-01-07 06:00  2027-01-07 09:00  2027-01-07 07:00"
-  expect board.render(standing(town_plowed(7), at(9)))
+  expect board.render(in_a_storm(town_plowed(at(7)), at(9)))
     .contains("{times}  met (unless snow resumes)\n")
-  expect board.render(standing(town_plowed(7), at(9) + 1s)).contains("{times}  met\n")
+  expect board.render(in_a_storm(town_plowed(at(7)), at(9) + 1s)).contains("{times}  met\n")
 }
 
 test "each route divides the snowfall by its own target" {
@@ -76,7 +74,7 @@ test "each route divides the snowfall by its own target" {
     snowfall("ridge", at(9, 30), at(10), 5),
     snowfall("valley", at(9, 30), at(10), 5),
   ]
-  routes = standing(reports, at(11)).routes
+  routes = in_a_storm(reports, at(11)).routes
   expect routes[0].storms == [
     storm(at(0), at(6), at(9), :missed),
     storm(at(9, 30), at(10), at(13), :pending, may_resume: true),
@@ -86,14 +84,15 @@ test "each route divides the snowfall by its own target" {
 
 test "a storm gap that's shorter than the target still ends a storm" {
   plan = Plan { ..demo_plan(), storm_gap_minutes: 60 }
-  expect standing([snowfall("valley", at(7, 30), at(8), 5)], at(8, 30), plan).routes[0].storms == [
-    storm(at(0), at(6), at(9), :pending),
-    storm(at(7, 30), at(8), at(11), :pending, may_resume: true),
-  ]
+  expect in_a_storm([snowfall("valley", at(7, 30), at(8), 5)], at(8, 30), plan).routes[0].storms
+    == [
+      storm(at(0), at(6), at(9), :pending),
+      storm(at(7, 30), at(8), at(11), :pending, may_resume: true),
+    ]
 }
 
 test "a late report of snow that began by the due time still prolongs the storm" {
-  reports = town_plowed(11)
+  reports = town_plowed(at(11))
     + [snowfall("valley", at(11, 30), at(11, 45), 0.01), snowfall("valley", at(8), at(9), 5)]
   expect town_storms(reports, at(18))
     == [storm(at(0), at(11, 45), at(14, 45), :met, first_clear_at: at(11, 45))]
@@ -124,16 +123,16 @@ test "snow is falling from its first moment, whether it continues a storm or beg
 
 test "flurries can put off a target again and again" {
   flurries = [9, 12, 15, 18].map(hour => snowfall("valley", at(hour), at(hour, 1), 0.01))
-  expect town_storms(flurries + town_plowed(21), at(22))
+  expect town_storms(flurries + town_plowed(at(21)), at(22))
     == [storm(at(0), at(18, 1), at(21, 1), :met, first_clear_at: at(21))]
-  expect town_storms(town_plowed(21), at(22))
+  expect town_storms(town_plowed(at(21)), at(22))
     == [storm(at(0), at(6), at(9), :met_late, first_clear_at: at(21))]
 }
 
 test "a dusting in one of a route's zones puts off the target for its roads in another" {
   var plan = demo_plan()
   plan.roads[2].route = "town"
-  shown = standing([snowfall("ridge", at(0), at(20), 1)] + town_plowed(21), at(22), plan)
+  shown = in_a_storm([snowfall("ridge", at(0), at(20), 1)] + town_plowed(at(21)), at(22), plan)
   expect shown.routes[0].storms
     == [storm(at(0), at(20), at(23), :met, first_clear_at: at(21), may_resume: true)]
   expect board.render(shown).contains("2027-01-07 21:00  met (unless snow resumes)\n")

@@ -3,7 +3,7 @@ import json
 import snow_routes { County, Drift, Inspection, Pass, Report }
 import /src/helpers { at, demo_plan, names, plowing, temperature }
 import /src/snow-routes/board
-import ./inspections { east, found, in_a_storm, mill_lane_plowed, plowed, state, west }
+import ./town_helpers { east, found, in_a_storm, mill_lane_plowed, plowed, state, west }
 
 fn withdrawal_of(report: Report) -> Report {
   :inspection(inspection) = report else panic("only inspections can be withdrawn")
@@ -28,9 +28,9 @@ test "a depth that was too high no longer outweighs its correction" {
 
 test "a target that was met only by a withdrawn inspection is met late" {
   reports: List<Report> = [
-    mill_lane_plowed(7),
+    mill_lane_plowed(at(7)),
     found(at(8), ["east", "west"], 0),
-    plowed(10, ["east", "west"]),
+    plowed(at(10), ["east", "west"]),
   ]
   before = in_a_storm(reports, at(12)).routes[0].storms[0]
   expect before.due_at == at(9) and before.first_clear_at == at(8) and before.verdict == :met
