@@ -9,7 +9,8 @@ import /src/plan { Class, Road, Route }
 import /src/reports { Inspection, Pass, Snowfall, Temperature }
 import /src/snow { TotalMillimeters }
 import /src/storms { StormStanding, Verdict }
-import ./counties { Case, is_same_inspection, is_same_pass, random_case }
+import ./counties { Case, random_case }
+import ./matching_model { is_same_inspection, is_same_pass }
 
 fn Case.falls_in(self, zone: Str) -> List<Snowfall> {
   @reports.filter_map(each => if each is :snowfall(fall) and fall.zone == zone {

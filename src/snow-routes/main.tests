@@ -4,7 +4,8 @@ import snow_routes { Drift, Standing }
 import tasks
 import server/scenarios { CommandResult, run_command }
 import ../helpers { at, demo_plan, demo_plan_json, minute, plowing }
-import /tests/counties { Case, is_same_inspection, random_case }
+import /tests/counties { Case, random_case }
+import /tests/matching_model { is_same_inspection }
 
 const demo_reports: [u8] = embed "../../demo/storm.jsonl"
 
