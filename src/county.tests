@@ -176,3 +176,9 @@ test "with no storm gap, snow after the shortest lull doesn't undo a target that
   storms = standing_after(reports, at(10), plan).routes[0].storms
   expect storms.map(storm => storm.verdict) == [:met, :missed]
 }
+
+test "a standing that was saved as JSON without zones can still be read" {
+  saved =
+    `{"at":"2027-01-07T00:00:00.000Z","overdue":[],"needing_supervisor":[],"routes":[],"roads":[]}`
+  expect json.decode_strict<Standing>(saved).zones.is_empty()
+}

@@ -9,6 +9,7 @@ import ./reports { Pass, Report, Snowfall, Temperature }
 import ./units { Celsius, Meters, Millimeters, Span }
 
 pub const demo_plan_json: [u8] = embed "../demo/plan.json"
+pub const demo_reports: [u8] = embed "../demo/storm.jsonl"
 
 pub fn demo_plan() -> Plan {
   json.decode_strict<Plan>(demo_plan_json) catch _ { panic("the demo's plan is valid") }

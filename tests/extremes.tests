@@ -1,5 +1,8 @@
-// The claims only cover calls that return, so this looks for a panic at the ends of every range.
-import /src/helpers { standing_after }
+// The claims only cover calls that return, so this looks for a panic at the ends of every range,
+// and in damaged reports.
+import json
+import /src/county { County }
+import /src/helpers { demo_plan, demo_reports, minute, standing_after }
 import /src/snow-routes/board
 import /src/plan { Class, Length, Plan, Road, Route, SaltLifetime }
 import /src/reports { Drift, Inspection, Pass, Report, Snowfall, Temperature }
@@ -52,4 +55,15 @@ test "no time, depth or distance is too large for a standing" (
 
   shown = board.render(standing_after(reports, now, plan))
   if drifted_at <= now { expect shown.contains("0 of 1 roads clear") }
+}
+
+test "a damaged report is refused or recorded, and never causes a panic" (position: u16, byte: u8) {
+  var damaged = copy demo_reports
+  damaged[Int(position) % damaged.size] = byte
+  var county = County.new(demo_plan())
+  for line in damaged.split('\n') {
+    county.record(json.decode_strict<Report>(line)) catch _ {}
+  }
+
+  expect county.standing(minute(540)).roads.size == 3
 }
