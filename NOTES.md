@@ -28,12 +28,9 @@
     into reports.
 
 ## Other rules
-- A light storm's target can be met with no pass, since clear doesn't mean bare pavement.
 - Whether snow resumes a storm goes by when it fell, and not by how much fell or when it was reported.
   So if the plan's gap allows it, snow that begins up to the very moment when the target is due
   prolongs the storm, and a late report of it can change the verdict.
-- A missed target stays missed, even through later storms, until the route is first clear. It's then
-  met late.
 - A zone's snowfall periods can't overlap, apart from an exact repeat, since the same snow could be
   counted twice.
 - A plow doesn't remove salt or a drift from the same moment, so salt spread behind a blade stays.
@@ -44,7 +41,5 @@
 - Part of a snowfall is rounded down to a trillionth of a millimeter, a depth that's shown to a
   hundredth, and salt's share of a new lifetime to a microsecond.
 - Any truck's pass counts, whoever has the route. A route can't go to two trucks at the same moment.
-- If any report is refused, the command prints no standing, since one that left out a drift or a
-  snowfall could call a road clear when it isn't.
 - The warning of later lines counts every line, including a repeat, a withdrawn inspection, its
   withdrawal and a snowfall that's still going on. It gives the date in UTC.
