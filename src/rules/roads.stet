@@ -2,6 +2,21 @@
 // claims are written in, since a slip in one of those would be shared by the code that's proved.
 part of road_log
 
+// A drift adds itself to just its own lanes and stretch, and takes nothing away.
+pub proof fn a_drift_is_noted(was: RoadLog, log: RoadLog, drift: Drift, lane: Int) {
+  require log.has_gained_drift(was, drift), 0 <= lane < log.road.lanes.size
+
+  spec counts = (drift.lanes else was.road.lanes).has(was.road.lanes[lane])
+  spec to_m = drift.to_m else was.road.length_m
+  claim every event: Event {
+    is_the_drift = event.action is :drift
+      and event.at == drift.at
+      and event.span.from_m == min(drift.from_m, to_m)
+      and event.span.to_m == max(drift.from_m, to_m)
+    log.events_on(lane).has(event) == (was.events_on(lane).has(event) or (counts and is_the_drift))
+  }
+}
+
 // However much it has been plowed, a road isn't clear at the moment when a drift is reported.
 pub proof fn a_drift_reopens_a_road(was: RoadLog, log: RoadLog, drift: Drift, setting: Setting) {
   require was.fits_drift(drift), log.has_gained_drift(was, drift)
