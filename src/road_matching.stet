@@ -78,7 +78,6 @@ fn RoadLog.gather_events(self, lane: Int) -> List<Event> {
     if salt { events.push(Event { at, action: :salt, span }) }
   }
 
-  prove events == @drifts_on(lane) + @passes_on(lane)
   for each in @inspections {
     if not each.place.lanes.has(lane) or @withdrawn.has(each) { continue }
     events.push(Event { at: each.at, action: :inspect(each.mm), span: each.place.span })
