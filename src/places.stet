@@ -1,5 +1,4 @@
 // Checks where on its road a report says that it was, and keeps that in one form.
-import arrays
 import ./plan { Road }
 import ./reports { Refusal }
 import ./units { Meters, Name, Span }
@@ -36,16 +35,33 @@ pub fn Place.new(road: Road, lane_names: [Name], start: Meters, end: Meters) -> 
   Place { span, lanes: LaneSet.new(road, lane_names) }
 }
 
-const max_narrow_lanes = 8
+// A bit or a Bool for each of a road's lanes. One of these is kept for every report, so it's small,
+// and needs no allocation unless the road has more lanes than a u64 has bits.
+pub type LaneSet = narrow(u64) | wide(Box<List<Bool>>)
 
-// A Bool for each of a road's lanes. One is kept for every report, so it's small, and needs no
-// allocation except on the widest roads.
-pub type LaneSet = narrow([Bool; max_narrow_lanes]) | wide(Box<List<Bool>>)
+const max_narrow_lanes = 64
+
+spec fn has_bit(bits: u64, i: Int) -> Bool {
+  opaque
+
+  0 <= i < max_narrow_lanes and ((bits >> i) & 1) == 1
+}
+
+spec fn bits_of(flags: [Bool]) -> u64 {
+  require flags.size <= max_narrow_lanes
+  claim every i: Int { has_bit(result, i) == (flags.get(i) == true) }
+
+  is_set = flags.last() else return 0
+  last = flags.size - 1
+  if is_set { bits_of(flags[..last]) | (u64(1) << last) } else { bits_of(flags[..last]) }
+}
 
 // Whether it has the lane at this position on its road.
 pub spec fn LaneSet.includes(self, lane: Int) -> Bool {
+  opaque
+
   match self {
-    :narrow(flags) => flags.get(lane) == true
+    :narrow(bits) => has_bit(bits, lane)
     :wide(flags) => flags.get(lane) == true
   }
 }
@@ -54,17 +70,18 @@ pub fn LaneSet.has(self, lane: Int) -> Bool {
   claim result == @includes(lane)
 
   match self {
-    :narrow(flags) => flags[lane]
+    :narrow(bits) => ((bits >> lane) & 1) == 1
     :wide(flags) => flags.value[lane]
   }
 }
 
-// Whether it has a Bool for each of this road's lanes, and includes no other.
+// Whether it has room for each of this road's lanes, and includes no other.
 pub spec fn LaneSet.is_for(self, road: Road) -> Bool {
+  count = road.lanes.size
   match self {
-    :narrow(flags) => road.lanes.size <= flags.size
-      and every i in road.lanes.size..flags.size { not flags[i] }
-    :wide(flags) => flags.size == road.lanes.size
+    :narrow(bits) => count <= max_narrow_lanes
+      and every i in count..max_narrow_lanes { not has_bit(bits, i) }
+    :wide(flags) => flags.size == count
   }
 }
 
@@ -73,8 +90,7 @@ spec fn lanes_named(road: Road, names: [Name]) -> LaneSet {
   claim every i, name in road.lanes { result.includes(i) == names.has(name) }
 
   flags = road.lanes.map(name => names.has(name))
-  if flags.size > max_narrow_lanes { return :wide(Box.of(flags)) }
-  :narrow(arrays.filled_by(i => flags.get(i) == true))
+  if flags.size > max_narrow_lanes { :wide(Box.of(flags)) } else { :narrow(bits_of(flags)) }
 }
 
 fn LaneSet.new(road: Road, names: [Name]) -> LaneSet {
@@ -84,7 +100,12 @@ fn LaneSet.new(road: Road, names: [Name]) -> LaneSet {
     return :wide(Box.of(road.lanes.map(name => names.has(name))))
   }
 
-  var flags = [false; max_narrow_lanes]
-  for i, name in road.lanes { flags[i] = names.has(name) }
-  :narrow(flags)
+  var bits: u64 = 0
+  for i, name in road.lanes {
+    invariant bits == bits_of(road.lanes.map(each => names.has(each))[..i])
+
+    if names.has(name) { bits |= u64(1) << i }
+  }
+
+  :narrow(bits)
 }

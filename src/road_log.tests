@@ -100,7 +100,7 @@ test "two passes at one moment leave the same stretches, whichever is reported f
 }
 
 test "a report keeps to its own lanes, and is matched by them, however many the road has" {
-  lanes: List<Name> = List.filled_by(each(3, 8, 9, 70), i => "lane {i}")
+  lanes: List<Name> = List.filled_by(each(3, 8, 9, 64, 65, 70), i => "lane {i}")
   (first, last) = (lanes[0], lanes[lanes.size - 1])
   var log = RoadLog.new(Road { ..demo_plan().roads[0], lanes })
   log.add_drift(Drift { at: minute(10), road: "Main St", lanes: [last, first] })

@@ -66,24 +66,38 @@ fn RoadLog.gather_events(self, lane: Int) -> List<Event> {
   claim result == @events_on(lane)
 
   var events = List<Event>()
+  @gather_drifts(lane, edit events)
+  @gather_passes(lane, edit events)
+  @gather_findings(lane, edit events)
+  events
+}
+
+fn RoadLog.gather_drifts(self, lane: Int, edit events: List<Event>) {
+  claim events == old events + @drifts_on(lane)
+
   for LoggedDrift { at, place } in @drifts {
     if place.lanes.has(lane) { events.push(Event { at, action: :drift, span: place.span }) }
   }
+}
 
-  prove events == @drifts_on(lane)
+fn RoadLog.gather_passes(self, lane: Int, edit events: List<Event>) {
+  claim events == old events + @passes_on(lane)
+
   for LoggedPass { run, blade, salt } in @passes {
     if not run.place.lanes.has(lane) or (blade is :down and @raised.has(run)) { continue }
     (at, span) = (run.at, run.place.span)
     if blade is :down { events.push(Event { at, action: :plow, span }) }
     if salt { events.push(Event { at, action: :salt, span }) }
   }
+}
+
+fn RoadLog.gather_findings(self, lane: Int, edit events: List<Event>) {
+  claim events == old events + @findings_on(lane)
 
   for each in @inspections {
     if not each.place.lanes.has(lane) or @withdrawn.has(each) { continue }
     events.push(Event { at: each.at, action: :inspect(each.mm), span: each.place.span })
   }
-
-  events
 }
 
 spec fn RoadLog.has_withdrawn(self, inspection: Inspection) -> Bool {
