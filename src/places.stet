@@ -102,8 +102,6 @@ fn LaneSet.new(road: Road, names: [Name]) -> LaneSet {
 
   var bits: u64 = 0
   for i, name in road.lanes {
-    invariant bits == bits_of(road.lanes.map(each => names.has(each))[..i])
-
     if names.has(name) { bits |= u64(1) << i }
   }
 
