@@ -75,6 +75,7 @@ fn RoadLog.gather_events(self, lane: Int) -> List<Event> {
 fn RoadLog.gather_drifts(self, lane: Int, edit events: List<Event>) {
   claim events == old events + @drifts_on(lane)
 
+  events.reserve(@drifts.size)
   for LoggedDrift { at, place } in @drifts {
     if place.lanes.has(lane) { events.push(Event { at, action: :drift, span: place.span }) }
   }
